@@ -23,7 +23,7 @@ pub proof fn smaller_dunes_go_farther(smaller: DuneSize, larger: DuneSize) {
   claim if smaller < 3 { reach(smaller) > reach(larger) }
 }
 
-pub fn Sand.total(self) -> Int { @dunes.values().sum() }
+pub spec fn Sand.total(self) -> Int { @dunes.values().sum() }
 pub fn Sand.covers(self, square: Square) -> Bool { @dunes.has(square) }
 pub fn Sand.size_at(self, square: Square) -> Int { @dunes.get(square) else 0 }
 

@@ -1,0 +1,45 @@
+// One attempt at a crossing. The page can only change it by releasing a wind.
+import ./crossing { Crossing, Fate, Position }
+import ./grid { Wind }
+
+pub data Day { wind: Wind, dawn: Position, dusk: Position }
+
+pub fn Day.has_walked(self) -> Bool { @dusk.stages_done > @dawn.stages_done }
+
+pub type Journey {
+  pub readonly crossing: Crossing,
+  pub readonly days: List<Day>,
+  pub readonly now: Position,
+}
+  claim @now.sand.total() == @crossing.sand.total()
+  // Every wind is either in the bag or counted in the score.
+  claim @now.bag.total() + @days.size == @crossing.bag.total()
+  claim @now.water <= @crossing.skins
+  claim @now.stages_done <= @days.size and @now.stages_done <= @crossing.stages.size
+
+pub fn Journey.new(crossing: Crossing) -> Journey {
+  Journey { crossing, days: [], now: crossing.outset() }
+}
+
+pub fn Journey.fate(self) -> Fate { @crossing.fate(@now) }
+pub fn Journey.allows(self, wind: Wind) -> Bool { @crossing.allows(@now, wind) }
+
+// The day that a wind would bring.
+pub fn Journey.forecast(self, wind: Wind) -> Day? {
+  if not @allows(wind) { return none }
+  Day { wind, dawn: @now, dusk: @crossing.after_day(@now, wind) }
+}
+
+// Returns none, and changes nothing, if the journey is over or the bag has no such wind.
+pub fn Journey.release(edit self, wind: Wind) -> Day? {
+  claim (result is none) == not (old self).allows(wind)
+
+  // The forecast always comes true.
+  claim result == (old self).forecast(wind)
+  claim if result is some(day) { @now == day.dusk } else { identical(self, old self) }
+
+  day = try @forecast(wind)
+  @now = day.dusk
+  @days.push(day)
+  day
+}
