@@ -1,0 +1,18 @@
+// A crossing with its name, its story and the score to aim for.
+import ./crossing { Crossing }
+
+// Chapters are numbered from 1.
+pub type TaleId = | chapter(Int)
+
+pub data Tale {
+  id: TaleId,
+  title: Text,
+  story: Text,
+  lesson: Text,
+  par: Size,  // The fewest winds that reach the town.
+  crossing: Crossing,
+}
+
+pub fn Tale.stars_for(self, winds: Size) -> Int {
+  if winds <= @par { 3 } else if winds == @par + 1 { 2 } else { 1 }
+}
