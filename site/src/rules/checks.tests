@@ -13,7 +13,7 @@ pub fn expect_fair(tale: Tale) {
   expect not crossing.sand.covers(crossing.start)
 
   // The road is unbroken, never crosses itself or an edge, and ends under the town.
-  road = [crossing.start] + crossing.stages.flat_map(stage => stage.path)
+  road = crossing.road()
   for i in 1..road.size { expect are_neighbors(road[i - 1], road[i]) }
   expect Set.of(road).size == road.size and road[road.size - 1].row == 0
 

@@ -30,6 +30,16 @@ pub fn Crossing.outset(self) -> Position {
   Position { sand: @sand, bag: @bag, stages_done: 0, water: @skins }
 }
 
+// Every square of the road, in order.
+pub fn Crossing.road(self) -> List<Square> { [@start] + @stages.flat_map(stage => stage.path) }
+
+pub fn Crossing.camp_after(self, stages_done: Size) -> Square {
+  @stages[..stages_done].flat_map(stage => stage.path).last() else @start
+}
+
+// The last square of the road, before the town's gate.
+pub fn Crossing.gate(self) -> Square { @camp_after(@stages.size) }
+
 // The well beside the camp that so many stages lead to.
 pub fn Crossing.well_after(self, stages_done: Size) -> Square? {
   claim result

@@ -1,0 +1,4 @@
+.page {
+  max-width: 44rem;
+  margin-inline: auto;
+}

@@ -1,0 +1,43 @@
+// The few strokes that everything is painted with. A shape is an SVG path.
+import browser
+import math { tau }
+import ./layout { Point }
+
+pub type Pen = CanvasRenderingContext2D
+
+pub fn fill(pen: Pen, color: Str, shape: Str) {
+  pen.fill_style = color
+  pen.fill(Path2D(shape))
+}
+
+pub fn stroke(pen: Pen, color: Str, width: F64, shape: Str) {
+  pen.stroke_style = color
+  pen.line_width = width
+  pen.stroke(Path2D(shape))
+}
+
+pub fn oval(pen: Pen, color: Str, center: Point, radius_x: F64, radius_y: F64) {
+  pen.fill_style = color
+  pen.begin_path()
+  pen.ellipse(center.x, center.y, radius_x, radius_y, 0, 0, tau)
+  pen.fill()
+}
+
+pub fn line(pen: Pen, color: Str, width: F64, points: [Point], dashes: [F64] = []) {
+  pen.stroke_style = color
+  pen.line_width = width
+  pen.set_line_dash(dashes)
+  pen.begin_path()
+  for point in points { pen.line_to(point.x, point.y) }
+  pen.stroke()
+  pen.set_line_dash(List<F64>())
+}
+
+// Paints with the origin moved to `at`, and then puts the pen back as it was.
+pub fn placed(pen: Pen, at: Point, scale: F64, paint: fn()) {
+  pen.save()
+  pen.translate(at.x, at.y)
+  pen.scale(scale, scale)
+  paint()
+  pen.restore()
+}

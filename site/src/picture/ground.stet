@@ -1,0 +1,61 @@
+// The desert floor, and the road across it.
+import browser
+import ../rules/crossing { Crossing }
+import ../rules/grid { columns, rows }
+import ./brush { Pen, line, oval, placed, stroke }
+import ./layout {
+  center, field_height, height, horizon, point, scatter, square_height, square_width, width,
+}
+
+// The floor is checkered, so that squares are easy to count.
+pub fn paint_floor(pen: Pen) {
+  pen.fill_style = "#f6e2b8"
+  pen.fill_rect(0, horizon, width, field_height)
+  pen.fill_style = "#f0d7a6"
+  for row in 0..rows {
+    for column in row % 2..columns by 2 {
+      top = horizon + F64(row) * square_height
+      pen.fill_rect(F64(column) * square_width, top, square_width, square_height)
+    }
+  }
+
+  paint_ripples_and_scrub(pen)
+  haze = pen.create_linear_gradient(0, horizon, 0, horizon + 220.0)
+  haze.add_color_stop(0, "rgb(240 150 100 / 0.3)")
+  haze.add_color_stop(1, "rgb(240 150 100 / 0)")
+  pen.fill_style = haze
+  pen.fill_rect(0, horizon, width, 220)
+}
+
+fn paint_ripples_and_scrub(pen: Pen) {
+  for i in 0..54 {
+    at = point(scatter(i, 4) * width, horizon + 16.0 + scatter(i, 5) * field_height)
+    placed(pen, at, 0.7 + 0.6 * scatter(i, 6), () => {
+      if i % 6 == 0 {
+        stroke(pen, "#bfae72", 1.5, "M0 0L-6-7M0 0L-1-10M0 0L4-9M0 0L8-4")
+      } else {
+        stroke(pen, "rgb(190 140 80 / 0.2)", 1.5, "M-14 0q7-4 14 0t14 0M-6 6q6-3 12 0")
+      }
+    })
+  }
+}
+
+pub fn paint_road(pen: Pen, crossing: Crossing) {
+  squares = crossing.road().map(center)
+  road = [point(squares[0].x, height)] + squares + [point(center(crossing.gate()).x, horizon)]
+  pen.line_cap = :butt
+  line(pen, "#d8b584", 28, road)
+  line(pen, "#fff4da", 22, road)
+  pen.line_cap = :round
+  line(pen, "#b98d5e", 3, road, dashes: [1, 11])
+}
+
+// A round stone marks the end of each stage.
+pub fn paint_camps(pen: Pen, crossing: Crossing) {
+  for stages_done in 0..=crossing.stages.size {
+    at = center(crossing.camp_after(stages_done))
+    oval(pen, "#a67b52", at + point(0, 2), 24, 19)
+    oval(pen, "#fff4da", at, 21, 15)
+    placed(pen, at, 1, () => brush.fill(pen, "#a67b52", "M0-10L4-3L14 0L4 3L0 10L-4 3L-14 0L-4-3Z"))
+  }
+}

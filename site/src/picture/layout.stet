@@ -1,0 +1,26 @@
+// Where things are in the picture, in its own units, whatever size it's shown at.
+import vectors
+import ../rules/grid { Square, columns, rows }
+
+pub type Point = vectors.Vec2<F64>
+
+pub const square_width = 100.0
+pub const square_height = 84.0
+pub const horizon = 172.0
+pub const field_height = square_height * F64(rows)
+pub const width = square_width * F64(columns)
+pub const height = horizon + field_height
+
+pub fn point(x: F64, y: F64) -> Point { Point { x, y } }
+
+pub fn center(square: Square) -> Point {
+  point(
+    (F64(square.column) + 0.5) * square_width,
+    horizon + (F64(square.row) + 0.5) * square_height,
+  )
+}
+
+// A number from 0 to 1 that looks random, but is the same in every frame.
+pub fn scatter(index: Int, salt: Int) -> F64 {
+  ((F64(index) * 12.9898 + F64(salt) * 78.233).sin() * 43758.5453).floor_mod(1.0)
+}
