@@ -1,4 +1,62 @@
+/* The picture is as large as the window's height allows, with the controls beside it. */
 .page {
-  max-width: 44rem;
+  --picture: max(30rem, (100dvh - 6.2rem) * 800 / 760);
+  max-width: calc(var(--picture) + 26rem);
   margin-inline: auto;
+  padding: 0 1rem 1rem;
+}
+
+header {
+  display: flex;
+  align-items: center;
+  gap: 0.25rem;
+  height: 3.8rem;
+}
+
+h1 {
+  margin: 0 auto 0 0;
+  color: var(--gold);
+  font-size: 1.5rem;
+  font-style: italic;
+  font-weight: 500;
+  letter-spacing: 0.01em;
+}
+
+main {
+  display: grid;
+  grid-template: "picture title" auto "picture controls" 1fr / minmax(0, 1fr) 22rem;
+  gap: 0.7rem 2rem;
+  padding: 0;
+}
+
+hgroup { grid-area: title; }
+h2 { margin: 0; font-size: 1.65rem; line-height: 1.15; }
+p { margin: 0; line-height: 1.3; }
+.story { margin-top: 0.3rem; color: var(--faded); font-style: italic; }
+
+.frame {
+  grid-area: picture;
+  align-self: start;
+  position: relative;
+  padding: 5px;
+  border: 1px solid var(--gold);
+  border-radius: 14px;
+  box-shadow: 0 1rem 3rem rgb(0 0 0 / 0.4);
+}
+
+.controls {
+  grid-area: controls;
+  display: flex;
+  flex-direction: column;
+  gap: 0.8rem;
+}
+
+@media (max-width: 52rem) {
+  .page { max-width: 38rem; padding-inline: 0.5rem; }
+  header { height: 2.8rem; }
+  h1 { font-size: 1.05rem; }
+  h2 { font-size: 1.25rem; }
+  main { grid-template: "title" "picture" "controls" / minmax(0, 1fr); gap: 0.5rem; }
+  .frame { padding: 2px; border-radius: 11px; }
+  .controls { gap: 0.6rem; }
 }

@@ -1,9 +1,13 @@
-import test_tabs { open_tab, role, wait }
+import test_tabs { css, wait }
+import ./player { blow, open_game, painted_row }
 
 with test_tabs
 
-test "the page opens on the desert" {
-  tab = open_tab("/")
-  wait(2s)
-  expect tab.is_visible(role(:img, "The desert"))
+test "a wind comes out of the bag, and moves the dunes on the canvas" {
+  tab = open_game()
+  wait(500ms)
+  expect [1, 4].map(row => painted_row(tab, row)) == ["...G....", "..GGG..."]
+  blow(tab, "east")
+  expect [1, 4].map(row => painted_row(tab, row)) == ["....G...", "...GGG.."]
+  expect tab.texts(css(".winds small")) == ["3 left", "2 left", "3 left", "3 left"]
 }

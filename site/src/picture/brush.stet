@@ -1,7 +1,7 @@
 // The few strokes that everything is painted with. A shape is an SVG path.
 import browser
 import math { tau }
-import ./layout { Point }
+import ./layout { Point, field_height, horizon }
 
 pub type Pen = CanvasRenderingContext2D
 
@@ -40,4 +40,26 @@ pub fn placed(pen: Pen, at: Point, scale: F64, paint: fn()) {
   pen.scale(scale, scale)
   paint()
   pen.restore()
+}
+
+// Keeps what's painted out of the sky.
+pub fn below_horizon(pen: Pen, paint: fn()) {
+  pen.save()
+  pen.begin_path()
+  pen.rect(0, horizon, layout.width, field_height)
+  pen.clip()
+  paint()
+  pen.restore()
+}
+
+// Writes centered text with an edge round it, so that it can be read over anything.
+pub fn write(pen: Pen, text: Str, at: Point, color: Str, edge: Str) {
+  pen.font = "bold 23px system-ui, sans-serif"
+  pen.text_align = :center
+  pen.text_baseline = :middle
+  pen.stroke_style = edge
+  pen.line_width = 4.5
+  pen.stroke_text(text, at.x, at.y)
+  pen.fill_style = color
+  pen.fill_text(text, at.x, at.y)
 }

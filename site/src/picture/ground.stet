@@ -1,8 +1,8 @@
 // The desert floor, and the road across it.
 import browser
 import ../rules/crossing { Crossing }
-import ../rules/grid { columns, rows }
-import ./brush { Pen, line, oval, placed, stroke }
+import ../rules/grid { Square, columns, rows }
+import ./brush { Pen, fill, line, oval, placed, stroke }
 import ./layout {
   center, field_height, height, horizon, point, scatter, square_height, square_width, width,
 }
@@ -50,12 +50,32 @@ pub fn paint_road(pen: Pen, crossing: Crossing) {
   line(pen, "#b98d5e", 3, road, dashes: [1, 11])
 }
 
-// A round stone marks the end of each stage.
-pub fn paint_camps(pen: Pen, crossing: Crossing) {
-  for stages_done in 0..=crossing.stages.size {
-    at = center(crossing.camp_after(stages_done))
+// Marks the squares that have to be clear for the caravan to walk on.
+pub fn paint_next_stage(pen: Pen, crossing: Crossing, stages_done: Size) {
+  stage = crossing.stages.get(stages_done) else return
+  for square in stage.path {
+    mark_square(pen, square, "rgb(255 255 255 / 0.5)", "#8a93d6")
+  }
+
+  route = ([crossing.camp_after(stages_done)] + stage.path).map(center)
+  line(pen, "#4a56b8", 14, route)
+  line(pen, "#fff4da", 4, route, dashes: [1, 11])
+}
+
+pub fn mark_square(pen: Pen, square: Square, inside: Str, edge: Str) {
+  tile = "M-37-39H37q10 0 10 10V29q0 10-10 10H-37q-10 0-10-10V-29q0-10 10-10Z"
+  placed(pen, center(square), 1, () => {
+    fill(pen, inside, tile)
+    stroke(pen, edge, 2, tile)
+  })
+}
+
+// A round stone marks the end of each stage that's still to be walked.
+pub fn paint_camps(pen: Pen, crossing: Crossing, stages_done: Size) {
+  for stage in stages_done + 1..=crossing.stages.size {
+    at = center(crossing.camp_after(stage))
     oval(pen, "#a67b52", at + point(0, 2), 24, 19)
     oval(pen, "#fff4da", at, 21, 15)
-    placed(pen, at, 1, () => brush.fill(pen, "#a67b52", "M0-10L4-3L14 0L4 3L0 10L-4 3L-14 0L-4-3Z"))
+    placed(pen, at, 1, () => fill(pen, "#a67b52", "M0-10L4-3L14 0L4 3L0 10L-4 3L-14 0L-4-3Z"))
   }
 }

@@ -1,5 +1,6 @@
 canvas {
   display: block;
   width: 100%;
+  border-radius: 9px;
   aspect-ratio: 800 / 760;
 }

@@ -2,7 +2,8 @@
 import browser
 import ../picture/layout
 import ../picture/picture
-import ../rules/chapters { chapters }
+import ../picture/scene
+import ../state/game
 
 // Gives the canvas a pixel for each of the screen's, so that its lines are sharp.
 fn fit(canvas: HTMLCanvasElement) {
@@ -18,7 +19,8 @@ fn keep_painted(canvas: HTMLCanvasElement) {
   var seconds = 0.0
   loop {
     fit(canvas)
-    picture.paint(pen, chapters[0].crossing, seconds)
+    crossing = game.journey.crossing
+    picture.paint(pen, crossing, scene.at_rest(crossing, game.journey.now), seconds)
     seconds = await Window.next_frame() / 1000.0
   }
 }

@@ -1,0 +1,37 @@
+// What the page tests do and see.
+import test_tabs { BrowserTab, TestColor, css, open_blank_tab, wait }
+
+// Every frame is really painted, so the tests ask for few of them.
+pub fn open_game() -> BrowserTab {
+  tab = open_blank_tab()
+  tab.set_frame_rate(4)
+  tab.visit("/")
+  tab
+}
+
+// Releases each wind in a list such as "north east", and waits for the last day to end.
+pub fn blow(tab: BrowserTab, winds: Str) {
+  for wind in winds.words() { tab.click("Blow {wind}") }
+  wait(3s)
+}
+
+// The color at `dx` and `dy` from the middle of a square, in a picture that's 800 wide.
+pub fn color_in(tab: BrowserTab, column: Int, row: Int, dx: Int, dy: Int) -> Text {
+  scale = tab.bounding_box(css("canvas")).width / 800.0
+  (x, y) = (50 + 100 * column + dx, 214 + 84 * row + dy)
+  TestColor { r, g, b, .. } = tab.color_at(css("canvas"), F64(x) * scale, F64(y) * scale)
+  "#{r.hex(2)}{g.hex(2)}{b.hex(2)}"
+}
+
+// Reads a row off the canvas: a dune of size 1 or 2, G for a great one, and w for open water.
+pub fn painted_row(tab: BrowserTab, row: Int) -> Text {
+  marks = List.filled_by(8, column => match color_in(tab, column, row, 14, 4) {
+    "#dd9c26" => "1"
+    "#cc6c28" => "2"
+    "#98402f" => "G"
+    "#2fa9dd" => "w"
+    else => "."
+  })
+
+  marks.join("")
+}
