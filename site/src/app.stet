@@ -1,6 +1,7 @@
 import ./state/game
+import ./views/controls { Controls }
 import ./views/desert { Desert }
-import ./views/winds { Winds }
+import ./views/ending { Ending }
 
 view Page() {
   <div class="page">
@@ -10,11 +11,8 @@ view Page() {
         <h2>{game.tale.title}</h2>
         <p class="story">{game.tale.story}</p>
       </hgroup>
-      <div class="frame"><Desert/></div>
-      <div class="controls">
-        <p class="lesson">{game.tale.lesson}</p>
-        <Winds/>
-      </div>
+      <div class="frame"><Desert/><Ending/></div>
+      <div class="controls"><Controls/></div>
     </main>
   </div>
 }

@@ -1,5 +1,5 @@
 import test_tabs { css, wait }
-import ./player { blow, open_game, painted_row }
+import ./player { blow, narration, open_game, painted_row, supplies }
 
 with test_tabs
 
@@ -10,4 +10,51 @@ test "a wind comes out of the bag, and moves the dunes on the canvas" {
   blow(tab, "east")
   expect [1, 4].map(row => painted_row(tab, row)) == ["....G...", "...GGG.."]
   expect tab.texts(css(".winds small")) == ["3 left", "2 left", "3 left", "3 left"]
+}
+
+test "the figures and the narrator follow each day" {
+  tab = open_game()
+  expect supplies(tab) == ["6 of 6", "0 of 3", "0 · par 3"]
+  blow(tab, "east")
+  expect narration(tab) == "Day 1. The wind blew east. The caravan was held up by sand."
+  blow(tab, "east")
+  expect narration(tab) == "Day 2. The wind blew east. The caravan walked on."
+  expect supplies(tab) == ["4 of 6", "1 of 3", "2 · par 3"]
+  expect (tab.count(css(".skin.full")), tab.count(css(".skin"))) == (4, 6)
+  blow(tab, "east")
+  expect tab.is_disabled("Blow east") and tab.is_enabled("Blow west")
+}
+
+test "arriving ends the journey, with stars for using few winds" {
+  tab = open_game()
+  blow(tab, "east east north north")
+  expect tab.is_visible("You crossed with 4 winds. It can be done with 3.")
+  expect tab.count(css(".ending .earned")) == 2 and tab.is_disabled("Blow west")
+  tab.click("Cross again")
+  blow(tab, "north south east")
+  expect tab.is_visible("You crossed with 3 winds. No guide could use fewer.")
+  expect tab.count(css(".ending .earned")) == 3
+}
+
+test "running dry ends the journey, and the last day can be taken back" {
+  tab = open_game()
+  blow(tab, "east west east west east west")
+  expect tab.is_visible("The waterskins are dry") and tab.is_disabled("Blow north")
+  tab.click("Take back a day")
+  expect not tab.is_visible("The waterskins are dry")
+  expect supplies(tab) == ["1 of 6", "0 of 3", "5 · par 3"]
+}
+
+test "Undo takes back days, and takes back starting over" {
+  tab = open_game()
+  expect tab.is_disabled("Undo") and tab.is_disabled("Start over")
+  blow(tab, "north south")
+  tab.click("Start over")
+  expect supplies(tab) == ["6 of 6", "0 of 3", "0 · par 3"]
+  tab.click("Undo")
+  expect supplies(tab) == ["4 of 6", "2 of 3", "2 · par 3"]
+  tab.click("Undo")
+  tab.click("Undo")
+  wait(500ms)
+  expect painted_row(tab, 4) == "..GGG..." and tab.is_disabled("Undo")
 }

@@ -15,6 +15,11 @@ pub fn blow(tab: BrowserTab, winds: Str) {
   wait(3s)
 }
 
+// The water, the stages and the winds used.
+pub fn supplies(tab: BrowserTab) -> List<Text> { tab.texts(css("#water, #stages, #used")) }
+
+pub fn narration(tab: BrowserTab) -> Text { tab.texts(css("#narrator")).join("") }
+
 // The color at `dx` and `dy` from the middle of a square, in a picture that's 800 wide.
 pub fn color_in(tab: BrowserTab, column: Int, row: Int, dx: Int, dy: Int) -> Text {
   scale = tab.bounding_box(css("canvas")).width / 800.0

@@ -1,0 +1,33 @@
+// Everything that stands beside the picture, or under it on a phone.
+import icons { Icon }
+import ../rules/words
+import ../state/game
+import ./supplies { Supplies }
+import ./winds { Winds }
+
+pub view Controls() {
+  <Supplies/>
+  <Narrator/>
+  <Winds/>
+  <div class="tools">
+    <button disabled={not game.can_undo} on.click={game.take_back()}>
+      <Icon name={icons.undo_2}/>"Undo"
+    </button>
+    <button disabled={game.journey.days.is_empty()} on.click={game.start_over()}>
+      <Icon name={icons.rotate_ccw}/>"Start over"
+    </button>
+  </div>
+}
+
+view Narrator() {
+  live crossing = game.journey.crossing
+
+  <p id="narrator" role="status">
+    if game.journey.days.last() is some(day) {
+      <b>"Day {game.journey.days.size}. "</b>
+      {words.report(@crossing, day)}
+    } else {
+      {game.tale.lesson}
+    }
+  </p>
+}

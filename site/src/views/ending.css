@@ -1,0 +1,27 @@
+.ending {
+  position: absolute;
+  inset: auto 0 14% 0;
+  display: grid;
+  justify-items: center;
+  gap: 0.6rem;
+  width: min(25rem, 90%);
+  margin-inline: auto;
+  padding: 1.2rem 1rem;
+  border: 1px solid var(--gold);
+  border-radius: 1rem;
+  background: rgb(23 22 58 / 0.95);
+  box-shadow: 0 0.8rem 2.5rem rgb(60 20 20 / 0.5);
+  text-align: center;
+}
+
+h3 { margin: 0; color: var(--gold); font-size: 1.5rem; }
+p { margin: 0; line-height: 1.3; text-wrap: balance; }
+.prize { display: grid; font-size: 2rem; }
+
+@media (prefers-reduced-motion: no-preference) {
+  .ending { animation: rise 0.4s ease-out; }
+}
+
+@keyframes rise {
+  from { opacity: 0; translate: 0 1rem; }
+}

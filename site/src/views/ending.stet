@@ -1,0 +1,41 @@
+// The card that's laid over the picture when a journey is over.
+import ../state/game
+import ./stars { Stars }
+
+pub view Ending() {
+  match game.journey.fate() {
+    :traveling => {}
+    :arrived => <Arrival/>
+    :out_of_water => <Loss title="The waterskins are dry"/>
+    :out_of_winds => <Loss title="The bag is empty"/>
+  }
+}
+
+view Arrival() {
+  live winds = game.journey.days.size
+
+  <section class="ending" aria-labelledby="ending">
+    <div class="prize"><Stars count={game.tale.stars_for(@winds)}/></div>
+    <h3 id="ending">"The gates swing open"</h3>
+    <p>
+      "You crossed with {@winds} winds. "
+      if @winds == game.tale.par {
+        "No guide could use fewer."
+      } else {
+        "It can be done with {game.tale.par}."
+      }
+    </p>
+    <div class="row"><button on.click={game.start_over()}>"Cross again"</button></div>
+  </section>
+}
+
+view Loss(title: Str) {
+  <section class="ending" aria-labelledby="ending">
+    <h3 id="ending">{title}</h3>
+    <p>"“No, no,” says the storyteller. “That isn't how it went.”"</p>
+    <div class="row">
+      <button on.click={game.start_over()}>"Tell it again"</button>
+      <button class="primary" autofocus on.click={game.take_back()}>"Take back a day"</button>
+    </div>
+  </section>
+}
