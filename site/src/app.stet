@@ -11,7 +11,10 @@ view Page() {
         <h2>{game.tale.title}</h2>
         <p class="story">{game.tale.story}</p>
       </hgroup>
-      <div class="frame"><Desert/><Ending/></div>
+      <div class="frame">
+        <Desert/>
+        if game.acting is none { <Ending/> }
+      </div>
       <div class="controls"><Controls/></div>
     </main>
   </div>

@@ -58,3 +58,24 @@ test "Undo takes back days, and takes back starting over" {
   wait(500ms)
   expect painted_row(tab, 4) == "..GGG..." and tab.is_disabled("Undo")
 }
+
+test "the ending waits for the caravan, unless the player has asked for less motion" {
+  tab = open_game()
+  blow(tab, "north south")
+  tab.click("Blow east")
+  wait(2s)
+  expect not tab.is_visible("The gates swing open")
+  tab.click("Undo")
+  tab.set_reduced_motion(true)
+  tab.click("Blow east")
+  expect tab.is_visible("The gates swing open")
+}
+
+test "going back in the middle of a day puts the picture back at once" {
+  tab = open_game()
+  tab.click("Blow north")
+  wait(1s)
+  tab.click(each("Undo", "Start over"))
+  wait(500ms)
+  expect painted_row(tab, 4) == "..GGG..."
+}

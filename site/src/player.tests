@@ -12,7 +12,7 @@ pub fn open_game() -> BrowserTab {
 // Releases each wind in a list such as "north east", and waits for the last day to end.
 pub fn blow(tab: BrowserTab, winds: Str) {
   for wind in winds.words() { tab.click("Blow {wind}") }
-  wait(3s)
+  wait(3500ms)
 }
 
 // The water, the stages and the winds used.

@@ -2,6 +2,7 @@
 import browser
 import ../rules/crossing { Crossing }
 import ../rules/grid { Square, columns, rows }
+import ../rules/journey { Day }
 import ./brush { Pen, fill, line, oval, placed, stroke }
 import ./layout {
   center, field_height, height, horizon, point, scatter, square_height, square_width, width,
@@ -56,13 +57,31 @@ pub fn paint_next_stage(pen: Pen, crossing: Crossing, stages_done: Size) {
   for square in stage.path {
     mark_square(pen, square, "rgb(255 255 255 / 0.5)", "#8a93d6")
   }
+}
 
-  route = ([crossing.camp_after(stages_done)] + stage.path).map(center)
+pub fn paint_route(pen: Pen, crossing: Crossing, stages_done: Size) {
+  if stages_done == crossing.stages.size { return }
+
+  route = crossing.route_from(stages_done).map(center)
   line(pen, "#4a56b8", 14, route)
   line(pen, "#fff4da", 4, route, dashes: [1, 11])
 }
 
-pub fn mark_square(pen: Pen, square: Square, inside: Str, edge: Str) {
+// Marks the squares that matter on a day: green where the wind leaves them clear, and red where
+// not.
+pub fn paint_outcome(pen: Pen, crossing: Crossing, day: Day) {
+  var squares = copy crossing.stages[day.dawn.stages_done].path
+  if crossing.well_after(day.dusk.stages_done) is some(well) { squares.push(well) }
+  for square in squares {
+    if day.dusk.sand.covers(square) {
+      mark_square(pen, square, "#f7a9a0", "#c2263c")
+    } else {
+      mark_square(pen, square, "#d3eec2", "#3d9460")
+    }
+  }
+}
+
+fn mark_square(pen: Pen, square: Square, inside: Str, edge: Str) {
   tile = "M-37-39H37q10 0 10 10V29q0 10-10 10H-37q-10 0-10-10V-29q0-10 10-10Z"
   placed(pen, center(square), 1, () => {
     fill(pen, inside, tile)

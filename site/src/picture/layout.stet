@@ -1,6 +1,7 @@
 // Where things are in the picture, in its own units, whatever size it's shown at.
 import vectors
-import ../rules/grid { Square, columns, rows }
+import ../rules/grid { Square, Wind, columns, rows }
+import ../rules/sand { Drift }
 
 pub type Point = vectors.Vec2<F64>
 
@@ -18,6 +19,19 @@ pub fn center(square: Square) -> Point {
     (F64(square.column) + 0.5) * square_width,
     horizon + (F64(square.row) + 0.5) * square_height,
   )
+}
+
+// One square's length, the way that a wind blows.
+pub fn step(wind: Wind) -> Point {
+  point(F64(wind.dx) * square_width, F64(wind.dy) * square_height)
+}
+
+// The line that a dune travels along. If it goes over an edge there are two, one that leaves the
+// picture and one that comes in.
+pub fn travel_lines(drift: Drift, wind: Wind) -> List<(Point, Point)> {
+  (from, to) = (center(drift.from), center(drift.to))
+  travel = step(wind) * F64(drift.distance)
+  if from + travel == to { [(from, to)] } else { [(from, from + travel), (to - travel, to)] }
 }
 
 // A number from 0 to 1 that looks random, but is the same in every frame.

@@ -1,36 +1,61 @@
 // Paints the whole picture, from the back to the front.
 import browser
 import ../rules/crossing { Crossing }
+import ../rules/journey { Day, Journey }
 import ./brush { Pen, below_horizon }
 import ./caravan
 import ./dunes
+import ./effects
 import ./ground
 import ./layout { center }
-import ./scene { Scene }
+import ./playback { Playback }
+import ./scene { Scene, at_rest, during }
 import ./sky
 import ./wells
 
 // `seconds` drives what never stops moving, such as the palms.
-pub fn paint(pen: Pen, crossing: Crossing, scene: Scene, seconds: F64) {
+pub fn paint(pen: Pen, journey: Journey, playback: Playback?, seconds: F64) {
+  crossing = journey.crossing
+  scene = playback.map(it => during(crossing, it)) else at_rest(crossing, journey.now)
+
+  prepare(pen)
+  paint_sky(pen, crossing, scene, seconds)
+  paint_ground(pen, crossing, scene, setback(playback))
+  paint_wells(pen, crossing, scene, seconds)
+  paint_pieces(pen, scene)
+  if playback is some(it) { effects.paint(pen, crossing, it) }
+}
+
+// On a day when the caravan is held up, the time for its walk is used to show why.
+fn setback(playback: Playback?) -> Day? {
+  acted = try playback
+  if acted.blowing() < 1.0 or acted.day.has_walked() { return none }
+  acted.day
+}
+
+fn prepare(pen: Pen) {
   scale = F64(pen.canvas.width) / layout.width
   pen.set_transform(scale, 0, 0, scale, 0, 0)
   pen.line_cap = :round
   pen.line_join = :round
+}
 
-  sky.paint(pen, center(crossing.gate()).x, seconds)
+fn paint_sky(pen: Pen, crossing: Crossing, scene: Scene, seconds: F64) {
+  gate_x = center(crossing.gate()).x
+  sky.paint(pen, gate_x, seconds)
+  if scene.stages_done == crossing.stages.size { sky.paint_lanterns(pen, gate_x, seconds) }
+}
+
+fn paint_ground(pen: Pen, crossing: Crossing, scene: Scene, marked_day: Day?) {
   ground.paint_floor(pen)
-  ground.paint_road(pen, crossing)
-  ground.paint_next_stage(pen, crossing, scene.stages_done)
-  paint_wells(pen, crossing, scene, seconds)
-  ground.paint_camps(pen, crossing, scene.stages_done)
-  below_horizon(pen, () => {
-    for dune in scene.dunes { dunes.paint(pen, dune.at, dune.size) }
-  })
+  match marked_day {
+    some(day) => ground.paint_outcome(pen, crossing, day)
+    none => ground.paint_next_stage(pen, crossing, scene.stages_done)
+  }
 
-  for walker in scene.walkers { caravan.paint(pen, walker) }
-  below_horizon(pen, () => {
-    for dune in scene.dunes { dunes.paint_size(pen, dune.at, dune.size) }
-  })
+  ground.paint_road(pen, crossing)
+  ground.paint_route(pen, crossing, scene.stages_done)
+  ground.paint_camps(pen, crossing, scene.stages_done)
 }
 
 fn paint_wells(pen: Pen, crossing: Crossing, scene: Scene, seconds: F64) {
@@ -41,4 +66,16 @@ fn paint_wells(pen: Pen, crossing: Crossing, scene: Scene, seconds: F64) {
     if scene.cover_at(at) < 0.75 { wells.paint_water(pen, at, seconds) }
     wells.paint_palm(pen, at, seconds)
   }
+}
+
+// The sizes go on last, so that one can be read even where the caravan stands on its dune.
+fn paint_pieces(pen: Pen, scene: Scene) {
+  below_horizon(pen, () => {
+    for dune in scene.dunes { dunes.paint(pen, dune.at, dune.size) }
+  })
+
+  for walker in scene.walkers { caravan.paint(pen, walker) }
+  below_horizon(pen, () => {
+    for dune in scene.dunes { dunes.paint_size(pen, dune.at, dune.size) }
+  })
 }

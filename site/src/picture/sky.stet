@@ -18,6 +18,19 @@ pub fn paint(pen: Pen, gate_x: F64, seconds: F64) {
   placed(pen, point(gate_x, horizon), 1, () => paint_town(pen))
 }
 
+// The town sends up lanterns to greet the caravan.
+pub fn paint_lanterns(pen: Pen, gate_x: F64, seconds: F64) {
+  for i in 0..28 {
+    risen = (seconds * (0.07 + 0.06 * scatter(i, 11)) + scatter(i, 12)).floor_mod(1.0)
+    x = gate_x + (scatter(i, 13) - 0.5) * (260.0 + 520.0 * risen) + 5.0 * (seconds + F64(i)).sin()
+    placed(pen, point(x, (horizon - 20.0) * (1.0 - risen) - 10.0), min(1.0, 8.0 * risen), () => {
+      oval(pen, "rgb(255 200 90 / 0.28)", point(0, 0), 12, 13)
+      fill(pen, "#ffe08a", "M-4 6L-6-3Q0-12 6-3L4 6Z")
+      oval(pen, "#ff8a3c", point(0, 6), 3.5, 1.6)
+    })
+  }
+}
+
 fn paint_stars(pen: Pen, seconds: F64) {
   for i in 0..46 {
     lowness = scatter(i, 1)

@@ -37,6 +37,11 @@ pub fn Crossing.camp_after(self, stages_done: Size) -> Square {
   @stages[..stages_done].flat_map(stage => stage.path).last() else @start
 }
 
+// A camp, and then the squares of the stage that leaves it.
+pub fn Crossing.route_from(self, stages_done: Size) -> List<Square> {
+  [@camp_after(stages_done)] + @stages[stages_done].path
+}
+
 // The last square of the road, before the town's gate.
 pub fn Crossing.gate(self) -> Square { @camp_after(@stages.size) }
 

@@ -1,10 +1,16 @@
 // One attempt at a crossing. The page can only change it by releasing a wind.
 import ./crossing { Crossing, Fate, Position }
-import ./grid { Wind }
+import ./grid { Square, Wind }
 
 pub data Day { wind: Wind, dawn: Position, dusk: Position }
 
 pub fn Day.has_walked(self) -> Bool { @dusk.stages_done > @dawn.stages_done }
+
+// The squares where dunes ran together.
+pub fn Day.merges(self) -> List<Square> {
+  drifts = @dawn.sand.drifts(@wind)
+  @dusk.sand.dunes.keys().filter(square => drifts.count(drift => drift.to == square) > 1)
+}
 
 pub type Journey {
   pub readonly crossing: Crossing,

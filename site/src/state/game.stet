@@ -1,26 +1,58 @@
 // The crossing that's being played.
 import extra/undo
+import ../picture/playback { Playback }
 import ../rules/chapters { chapters }
 import ../rules/grid { Wind }
-import ../rules/journey { Journey }
+import ../rules/journey { Day, Journey }
 
 pub var tale = chapters[0]
 pub var journey = Journey(@tale.crossing)
 var history = undo.History<Journey>.new()
 
+// The day that's being acted out. The journey has it already.
+pub var acting: Playback? = none
+
 pub live can_undo = @history.can_undo()
 
 pub fn release(wind: Wind) {
-  if not @journey.allows(wind) { return }
-  @history.record(@journey)
-  _ = @journey.release(wind)
+  before = copy @journey
+  day = @journey.release(wind) else return
+  @history.record(before)
+  if not prefers_stillness() { act_out(day) }
 }
 
-pub fn take_back() { @history.undo(edit @journey) }
+pub fn prefers_stillness() -> Bool { Window.matches_media("(prefers-reduced-motion: reduce)") }
+
+// A player who's in a hurry needn't wait, since the next wind cuts this short.
+action act_out(day: Day) {
+  restart if running
+
+  var playback = Playback { day }
+  @acting = playback
+  start = await Window.next_frame()
+  while not playback.is_over() {
+    @acting = playback
+    now = await Window.next_frame()
+    playback.seconds = (now - start) / 1000.0
+  }
+
+  @acting = none
+}
+
+fn stop_acting() {
+  act_out.stop()
+  @acting = none
+}
+
+pub fn take_back() {
+  stop_acting()
+  @history.undo(edit @journey)
+}
 
 // This can be undone too, so that a slip of the hand costs nothing.
 pub fn start_over() {
   if @journey.days.is_empty() { return }
+  stop_acting()
   @history.record(@journey)
   @journey = Journey(@tale.crossing)
 }

@@ -2,7 +2,6 @@
 import browser
 import ../picture/layout
 import ../picture/picture
-import ../picture/scene
 import ../state/game
 
 // Gives the canvas a pixel for each of the screen's, so that its lines are sharp.
@@ -19,9 +18,9 @@ fn keep_painted(canvas: HTMLCanvasElement) {
   var seconds = 0.0
   loop {
     fit(canvas)
-    crossing = game.journey.crossing
-    picture.paint(pen, crossing, scene.at_rest(crossing, game.journey.now), seconds)
-    seconds = await Window.next_frame() / 1000.0
+    picture.paint(pen, game.journey, game.acting, seconds)
+    now = await Window.next_frame()
+    if not game.prefers_stillness() { seconds = now / 1000.0 }
   }
 }
 

@@ -1,0 +1,18 @@
+import ../rules/chapters { chapters }
+import ../rules/grid { Square, Wind }
+import ../rules/journey { Journey }
+import ./layout { point }
+
+test "a day's acting starts as things stood at dawn, and ends as they stand at dusk" {
+  crossing = chapters[each(0..12)].crossing
+  day = Journey(crossing).forecast(each(Wind.east, :south, :west)) else panic("no such wind")
+  (dawn, first) = (at_rest(crossing, day.dawn), during(crossing, Playback { day }))
+  expect first.walkers == dawn.walkers and dawn.dunes.all(dune => first.dunes.has(dune))
+  expect during(crossing, Playback { day, seconds: 2.5 }) == at_rest(crossing, day.dusk)
+}
+
+test "a dune that goes over an edge is seen leaving, and coming back" {
+  (from, to) = (Square { column: 7, row: 0 }, Square { column: 0, row: 0 })
+  halfway = drifting(Drift { from, to, size: 3, distance: 1 }, :east, 0.5)
+  expect halfway.map(dune => dune.at) == [point(800, 214), point(0, 214)]
+}
