@@ -1,10 +1,11 @@
 import ./state/game
+import ./views/commands
 import ./views/controls { Controls }
 import ./views/desert { Desert }
 import ./views/ending { Ending }
 
 view Page() {
-  <div class="page">
+  <div class="page" on.keydown={commands.hear(event)}>
     <header><h1>"Wells Under Walking Dunes"</h1></header>
     <main>
       <hgroup>

@@ -24,7 +24,7 @@ fn paint_gusts(pen: Pen, wind: Wind, progress: F64) {
     travel = step(wind) * ((progress - 0.5) * (4.0 + 4.0 * scatter(i, 7)))
     at = point(scatter(i, 8) * width, scatter(i, 9) * height) + travel
     placed(pen, at, 0.6 + scatter(i, 10), () => {
-      pen.rotate(F64(wind.dy).atan2(F64(wind.dx)))
+      pen.rotate(layout.angle(wind))
       if i % 3 == 0 {
         stroke(
           pen,

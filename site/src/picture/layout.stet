@@ -26,6 +26,8 @@ pub fn step(wind: Wind) -> Point {
   point(F64(wind.dx) * square_width, F64(wind.dy) * square_height)
 }
 
+pub fn angle(wind: Wind) -> F64 { F64(wind.dy).atan2(F64(wind.dx)) }
+
 // The line that a dune travels along. If it goes over an edge there are two, one that leaves the
 // picture and one that comes in.
 pub fn travel_lines(drift: Drift, wind: Wind) -> List<(Point, Point)> {

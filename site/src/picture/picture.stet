@@ -6,22 +6,25 @@ import ./brush { Pen, below_horizon }
 import ./caravan
 import ./dunes
 import ./effects
+import ./forecast
 import ./ground
 import ./layout { center }
 import ./playback { Playback }
-import ./scene { Scene, at_rest, during }
+import ./scene { Scene, at_rest, during, settled }
 import ./sky
 import ./wells
 
 // `seconds` drives what never stops moving, such as the palms.
-pub fn paint(pen: Pen, journey: Journey, playback: Playback?, seconds: F64) {
+pub fn paint(pen: Pen, journey: Journey, playback: Playback?, foreseen: Day?, seconds: F64) {
   crossing = journey.crossing
-  scene = playback.map(it => during(crossing, it)) else at_rest(crossing, journey.now)
+  var scene = playback.map(it => during(crossing, it)) else at_rest(crossing, journey.now)
+  if foreseen is some(day) { scene.dunes = settled(day.dusk.sand) }
 
   prepare(pen)
   paint_sky(pen, crossing, scene, seconds)
-  paint_ground(pen, crossing, scene, setback(playback))
+  paint_ground(pen, crossing, scene, if foreseen is none { setback(playback) } else { foreseen })
   paint_wells(pen, crossing, scene, seconds)
+  if foreseen is some(day) { forecast.paint_trails(pen, day) }
   paint_pieces(pen, scene)
   if playback is some(it) { effects.paint(pen, crossing, it) }
 }

@@ -32,7 +32,7 @@ pub fn during(crossing: Crossing, playback: Playback) -> Scene {
   Scene { ..dawn, dunes: settled(day.dusk.sand), walkers }
 }
 
-fn settled(sand: Sand) -> List<Dune> {
+pub fn settled(sand: Sand) -> List<Dune> {
   sand.dunes.map((square, size) => Dune { at: center(square), size })
 }
 

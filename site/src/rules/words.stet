@@ -35,3 +35,22 @@ table what_it_did(has_walked: Bool, well: Well) -> Str {
   false | :open   => "was held up by sand, but refilled at the well"
   false | :buried => "was held up by sand, beside a buried well"
 }
+
+pub fn prediction(crossing: Crossing, day: Day) -> Text {
+  fate = crossing.fate(day.dusk)
+  if fate == :arrived { return "The way to the town will be clear." }
+  way = if day.has_walked() { "The way will be clear" } else { "Sand will block the way" }
+  well = match well_at_dusk(crossing, day) {
+    :absent => ""
+    :open => " The well will be open."
+    :buried => " The well will be buried."
+  }
+
+  warning = match fate {
+    :out_of_water => " The water will run out!"
+    :out_of_winds => " The bag will be empty!"
+    else => ""
+  }
+
+  "{way}.{well}{warning}"
+}

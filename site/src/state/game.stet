@@ -12,9 +12,24 @@ var history = undo.History<Journey>.new()
 // The day that's being acted out. The journey has it already.
 pub var acting: Playback? = none
 
+// The wind that the player is thinking of.
+pub var aimed: Wind? = none
+
+// What that wind would do. It isn't shown until the last one has died down.
+pub live foreseen = if @aimed is some(wind) and not @is_blowing {
+  @journey.forecast(wind)
+} else {
+  none
+}
+
+live is_blowing = @acting is some(playback) and playback.blowing() < 1.0
+
 pub live can_undo = @history.can_undo()
 
+pub fn aim(wind: Wind?) { @aimed = wind }
+
 pub fn release(wind: Wind) {
+  @aimed = none
   before = copy @journey
   day = @journey.release(wind) else return
   @history.record(before)
@@ -39,20 +54,21 @@ action act_out(day: Day) {
   @acting = none
 }
 
-fn stop_acting() {
+fn settle() {
+  @aimed = none
   act_out.stop()
   @acting = none
 }
 
 pub fn take_back() {
-  stop_acting()
+  settle()
   @history.undo(edit @journey)
 }
 
 // This can be undone too, so that a slip of the hand costs nothing.
 pub fn start_over() {
   if @journey.days.is_empty() { return }
-  stop_acting()
+  settle()
   @history.record(@journey)
   @journey = Journey(@tale.crossing)
 }

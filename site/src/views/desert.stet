@@ -1,7 +1,9 @@
-// The canvas.
+// The canvas. Dragging across it aims a wind, and letting go releases that.
 import browser
 import ../picture/layout
 import ../picture/picture
+import ../rules/grid { Wind }
+import ../rules/words
 import ../state/game
 
 // Gives the canvas a pixel for each of the screen's, so that its lines are sharp.
@@ -18,12 +20,67 @@ fn keep_painted(canvas: HTMLCanvasElement) {
   var seconds = 0.0
   loop {
     fit(canvas)
-    picture.paint(pen, game.journey, game.acting, seconds)
+    picture.paint(pen, game.journey, game.acting, game.foreseen, seconds)
     now = await Window.next_frame()
     if not game.prefers_stillness() { seconds = now / 1000.0 }
   }
 }
 
+// Where a pointer went down, in the screen's pixels.
+data Grip { pointer: Int, x: F64, y: F64 }
+
+const shortest_drag = 24.0
+
+fn Grip.wind_toward(self, x: F64, y: F64) -> Wind? {
+  (dx, dy) = (x - @x, y - @y)
+  if dx.hypot(dy) < shortest_drag { return none }
+  if dx.abs() > dy.abs() {
+    return if dx > 0.0 { :east } else { :west }
+  }
+
+  if dy > 0.0 { :south } else { :north }
+}
+
+var grip: Grip? = none
+
+fn grip_of(event: PointerEvent) -> Grip? {
+  if @grip?.pointer == event.id { @grip } else { none }
+}
+
+fn take_hold(event: PointerEvent) {
+  if event.button != 0 { return }
+  @grip = Grip { pointer: event.id, x: event.x, y: event.y }
+  game.aim(none)
+}
+
+fn drag(event: PointerEvent) {
+  if grip_of(event) is some(held) { game.aim(held.wind_toward(event.x, event.y)) }
+}
+
+fn let_go(event: PointerEvent) {
+  held = grip_of(event) else return
+  cancel_aim()
+  if held.wind_toward(event.x, event.y) is some(wind) { game.release(wind) }
+}
+
+pub fn cancel_aim() {
+  @grip = none
+  game.aim(none)
+}
+
 pub view Desert() {
-  <canvas role="img" aria-label="The desert" on.mount={await keep_painted(element)}></canvas>
+  <canvas
+    role="img"
+    aria-label="The desert"
+    on.mount={await keep_painted(element)}
+    on.pointerdown={take_hold(event)}
+    on.pointermove={drag(event)}
+    on.pointerup={let_go(event)}
+    on.pointercancel={cancel_aim()}
+  ></canvas>
+  <div aria-live="polite">
+    if game.foreseen is some(day) {
+      <p id="prediction">{words.prediction(game.journey.crossing, day)}</p>
+    }
+  </div>
 }

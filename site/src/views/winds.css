@@ -24,10 +24,12 @@ button {
   color: var(--night);
   line-height: 1.1;
   text-align: start;
+  user-select: none;
   touch-action: manipulation;
   transition: background 0.15s, translate 0.1s, opacity 0.2s;
 }
 
+button.aimed:enabled { background: linear-gradient(#fff, #cfeaff); }
 button:active { translate: 0 2px; }
 button:disabled { opacity: 0.3; }
 strong { text-transform: capitalize; }

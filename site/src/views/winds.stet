@@ -13,12 +13,22 @@ pub view Winds() {
 view WindButton(wind: Wind) {
   live left = game.journey.now.bag.count(wind)
 
+  fn stop_aiming() {
+    if game.aimed == wind { game.aim(none) }
+  }
+
   <button
     class="plain to-{wind.name}"
     aria-label="Blow {wind.name}"
     aria-describedby="left-{wind.name}"
     disabled={not game.journey.allows(wind)}
+    class.aimed={game.aimed == wind}
     on.click={game.release(wind)}
+    on.pointerenter={game.aim(wind)}
+    on.pointermove={if game.acting is none { game.aim(wind) }}
+    on.pointerleave={stop_aiming()}
+    on.focus={game.aim(wind)}
+    on.blur={stop_aiming()}
   >
     <span class="arrow"><Icon name={icons.arrow_big_up_dash}/></span>
     <strong>{wind.name}</strong>

@@ -1,0 +1,88 @@
+// Choosing a wind by pointer, finger and keyboard.
+import test_tabs { BrowserTab, css, wait }
+import ./player { color_in, narration, open_game, painted_row, supplies }
+
+with test_tabs
+
+fn prediction(tab: BrowserTab) -> Text { tab.texts(css("#prediction")).join("") }
+
+test "hovering over a wind foresees it, and spends nothing" {
+  tab = open_game()
+  tab.hover("Blow west")
+  wait(500ms)
+  expect prediction(tab) == "Sand will block the way." and painted_row(tab, 4) == ".GGG...."
+
+  // The stage's far square is marked in red, and its near one in green.
+  expect [4, 5].map(row => color_in(tab, 3, row, 36, -30)) == ["#f7a9a0", "#d3eec2"]
+
+  tab.hover("Blow north")
+  expect prediction(tab) == "The way will be clear."
+  tab.hover(css("h1"))
+  wait(500ms)
+  expect prediction(tab) == "" and painted_row(tab, 4) == "..GGG..." and tab.is_disabled("Undo")
+}
+
+test "a drag across the desert releases the wind that blows that way" {
+  (x, y, wind) = each(
+    (310.0, 200.0, "north"),
+    (400.0, 290.0, "east"),
+    (290.0, 400.0, "south"),
+    (200.0, 310.0, "west"),
+  )
+  tab = open_game()
+  tab.point_at(css("canvas"), 300, 300)
+  tab.pointer_down()
+  tab.point_at(css("canvas"), x, y)
+  expect prediction(tab) != "" and tab.is_disabled("Undo")
+  tab.pointer_up()
+  expect narration(tab).starts_with("Day 1. The wind blew {wind}.")
+}
+
+test "a drag releases nothing if it comes back, is interrupted, or gains a second finger" {
+  tab = open_game()
+  tab.finger_down(css("canvas"), 300, 300)
+  tab.finger_move(css("canvas"), 400, 300)
+  expect prediction(tab) != ""
+  match each("comes back", "escape", "second finger") {
+    "comes back" => tab.finger_move(css("canvas"), 305, 300)
+    "escape" => {
+      tab.press("escape")
+      tab.finger_move(css("canvas"), 420, 300)
+    }
+    else => {
+      tab.finger_down(css("canvas"), 100, 500, finger: 2)
+      tab.finger_up(finger: 2)
+    }
+  }
+
+  tab.finger_up()
+  expect prediction(tab) == "" and tab.is_disabled("Undo")
+}
+
+test "a drag that the browser takes over releases nothing" {
+  tab = open_game()
+  tab.finger_down(css("canvas"), 300, 300)
+  tab.finger_move(css("canvas"), 400, 300)
+  tab.cancel_touch()
+  expect prediction(tab) == "" and tab.is_disabled("Undo")
+}
+
+test "the keys foresee, blow and go back, and a held key blows only once" {
+  tab = open_game()
+  tab.press("shift+up")
+  expect prediction(tab) == "The way will be clear." and tab.is_disabled("Undo")
+  tab.key_down("up")
+  tab.key_repeat("up")
+  tab.key_up("up")
+  tab.press("down")
+  tab.press("right")
+  expect supplies(tab) == ["3 of 6", "3 of 3", "3 · par 3"]
+  expect tab.texts(css(".winds small")) == ["2 left", "2 left", "2 left", "3 left"]
+
+  // The journey is over, so this wind is refused, and leaves nothing to undo.
+  tab.press("left")
+  tab.press("z")
+  expect supplies(tab) == ["4 of 6", "2 of 3", "2 · par 3"]
+  tab.press("r")
+  expect supplies(tab) == ["6 of 6", "0 of 3", "0 · par 3"]
+}

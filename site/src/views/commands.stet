@@ -1,0 +1,39 @@
+// The keyboard.
+import widgets/shortcuts { Command, Keys }
+import ../rules/grid { Wind }
+import ../state/game
+import ./desert
+
+pub type Order = blow(Wind) | aim(Wind) | stop_aiming | undo | start_over
+
+pub const commands: List<Command<Order>> = [
+  command(:blow(:north), "Blow north", "up"),
+  command(:blow(:east), "Blow east", "right"),
+  command(:blow(:south), "Blow south", "down"),
+  command(:blow(:west), "Blow west", "left"),
+  command(:aim(:north), "Foresee north", "shift+up"),
+  command(:aim(:east), "Foresee east", "shift+right"),
+  command(:aim(:south), "Foresee south", "shift+down"),
+  command(:aim(:west), "Foresee west", "shift+left"),
+  command(:stop_aiming, "Stop foreseeing", "escape"),
+  command(:undo, "Undo", "z"),
+  command(:start_over, "Start over", "r"),
+]
+
+fn command(id: Order, label: Text, keys: Keys) -> Command<Order> { Command { id, label, keys } }
+
+var listener = shortcuts.Listener()
+
+pub fn hear(event: KeyEvent) {
+  order = @listener.press(event, commands) else return
+
+  // A key that's held down would empty the bag.
+  if event.repeat { return }
+  match order {
+    :blow(wind) => game.release(wind)
+    :aim(wind) => game.aim(wind)
+    :stop_aiming => desert.cancel_aim()
+    :undo => game.take_back()
+    :start_over => game.start_over()
+  }
+}
