@@ -19,6 +19,7 @@
   --foreground: var(--parchment);
   --card: var(--dusk);
   --popover: var(--dusk);
+  --secondary: #34326e;
   --accent: #34326e;
   --muted: #34326e;
   --muted-foreground: var(--faded);

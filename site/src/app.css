@@ -32,6 +32,7 @@ main {
 hgroup { grid-area: title; }
 h2 { margin: 0; font-size: 1.65rem; line-height: 1.15; }
 p { margin: 0; line-height: 1.3; }
+.which { color: var(--gold); font-size: 0.7rem; letter-spacing: 0.12em; text-transform: uppercase; }
 .story { margin-top: 0.3rem; color: var(--faded); font-style: italic; }
 
 .frame {

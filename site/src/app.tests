@@ -1,5 +1,5 @@
 import test_tabs { css, wait }
-import ./player { blow, narration, open_game, painted_row, supplies }
+import ./player { blow, choose, narration, open_game, painted_row, supplies }
 
 with test_tabs
 
@@ -78,4 +78,24 @@ test "going back in the middle of a day puts the picture back at once" {
   tab.click(each("Undo", "Start over"))
   wait(500ms)
   expect painted_row(tab, 4) == "..GGG..."
+}
+
+test "dunes of each size move and merge on the canvas, and an uncovered well refills the skins" {
+  tab = open_game()
+  choose(tab, "The Widow's Well")
+  wait(500ms)
+  expect [3, 4].map(row => painted_row(tab, row)) == ["...1.G..", "2.1.G..."]
+  blow(tab, "east")
+  expect [3, 4].map(row => painted_row(tab, row)) == ["...w..G.", "..2..G.."]
+  expect narration(tab)
+    == "Day 1. The wind blew east, and 2 dunes were swallowed. The caravan was held up by sand."
+
+  tab.click("Undo")
+  blow(tab, "north")
+  expect supplies(tab) == ["2 of 3", "1 of 4", "1 · par 4"]
+  tab.hover("Blow east")
+  expect tab.is_visible("The way will be clear. The well will be open.")
+  blow(tab, "east")
+  expect supplies(tab) == ["3 of 3", "2 of 4", "2 · par 4"]
+  expect narration(tab).ends_with("The caravan walked on, and refilled at the well.")
 }

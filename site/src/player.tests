@@ -9,6 +9,11 @@ pub fn open_game() -> BrowserTab {
   tab
 }
 
+pub fn choose(tab: BrowserTab, title: Str) {
+  tab.click("Crossings")
+  tab.click(css("dialog strong", text: title))
+}
+
 // Releases each wind in a list such as "north east", and waits for the last day to end.
 pub fn blow(tab: BrowserTab, winds: Str) {
   for wind in winds.words() { tab.click("Blow {wind}") }

@@ -1,4 +1,5 @@
 // The desert is a grid whose opposite edges meet, so that no sand is ever blown off it.
+import json { Json }
 
 pub const columns = 8
 pub const rows = 7
@@ -16,6 +17,8 @@ pub table Wind | dx: Int | dy: Int {
   south        | 0       | 1
   west         | -1      | 0
 }
+
+pub Wind is Json
 
 // The square that's `distance` away, going round the edge if need be.
 pub fn Square.downwind(self, wind: Wind, distance: Int) -> Square {

@@ -1,9 +1,12 @@
 // The crossing that's being played.
 import extra/undo
 import ../picture/playback { Playback }
+import ../rules/book
 import ../rules/chapters { chapters }
 import ../rules/grid { Wind }
 import ../rules/journey { Day, Journey }
+import ../rules/tale { Tale }
+import ./saved
 
 pub var tale = chapters[0]
 pub var journey = Journey(@tale.crossing)
@@ -26,13 +29,35 @@ live is_blowing = @acting is some(playback) and playback.blowing() < 1.0
 
 pub live can_undo = @history.can_undo()
 
+task resume {
+  bookmark = copy saved.bookmark
+  open(book.find(bookmark.tale) else return)
+  for wind in bookmark.winds { _ = advance(wind) }
+}
+
+pub fn begin(chosen: Tale) {
+  open(chosen)
+  settle()
+}
+
+fn open(chosen: Tale) {
+  @tale = chosen
+  @journey = Journey(chosen.crossing)
+  @history.clear()
+}
+
+fn advance(wind: Wind) -> Day? {
+  before = copy @journey
+  day = try @journey.release(wind)
+  @history.record(before)
+  day
+}
+
 pub fn aim(wind: Wind?) { @aimed = wind }
 
 pub fn release(wind: Wind) {
-  @aimed = none
-  before = copy @journey
-  day = @journey.release(wind) else return
-  @history.record(before)
+  day = advance(wind) else return
+  settle()
   if not prefers_stillness() { act_out(day) }
 }
 
@@ -54,21 +79,23 @@ action act_out(day: Day) {
   @acting = none
 }
 
+// Follows each change that the player makes to the journey.
 fn settle() {
+  saved.keep(@tale.id, @journey)
   @aimed = none
   act_out.stop()
   @acting = none
 }
 
 pub fn take_back() {
-  settle()
   @history.undo(edit @journey)
+  settle()
 }
 
 // This can be undone too, so that a slip of the hand costs nothing.
 pub fn start_over() {
   if @journey.days.is_empty() { return }
-  settle()
   @history.record(@journey)
   @journey = Journey(@tale.crossing)
+  settle()
 }

@@ -1,17 +1,18 @@
 // The card that's laid over the picture when a journey is over.
+import ../rules/book
 import ../state/game
 import ./stars { Stars }
 
-pub view Ending() {
+pub view Ending(on.browse) {
   match game.journey.fate() {
     :traveling => {}
-    :arrived => <Arrival/>
+    :arrived => <Arrival on.browse={on.browse()}/>
     :out_of_water => <Loss title="The waterskins are dry"/>
     :out_of_winds => <Loss title="The bag is empty"/>
   }
 }
 
-view Arrival() {
+view Arrival(on.browse) {
   live winds = game.journey.days.size
 
   <section class="ending" aria-labelledby="ending">
@@ -25,7 +26,14 @@ view Arrival() {
         "It can be done with {game.tale.par}."
       }
     </p>
-    <div class="row"><button on.click={game.start_over()}>"Cross again"</button></div>
+    <div class="row">
+      <button on.click={game.start_over()}>"Cross again"</button>
+      if book.after(game.tale.id) is some(next) {
+        <button class="primary" autofocus on.click={game.begin(next)}>"Next crossing"</button>
+      } else {
+        <button class="primary" autofocus on.click={on.browse()}>"All crossings"</button>
+      }
+    </div>
   </section>
 }
 

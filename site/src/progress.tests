@@ -1,0 +1,57 @@
+// Moving between crossings, and what's kept between visits.
+import test_tabs { css }
+import ./player { blow, choose, open_game, supplies }
+
+with test_tabs
+
+test "arriving leads on to the next crossing, which starts afresh" {
+  tab = open_game()
+  blow(tab, "north south east")
+  tab.click("Next crossing")
+  expect tab.is_visible("Crossing 2 of 12") and tab.is_visible("Hare and Tortoise")
+  expect supplies(tab) == ["6 of 6", "0 of 4", "0 · par 4"] and tab.is_disabled("Undo")
+}
+
+test "the best result is kept, through a worse one and a reload, and a loss earns nothing" {
+  tab = open_game()
+  blow(tab, "north south east")
+  tab.click("Cross again")
+  blow(tab, "east east north north")
+  choose(tab, "The Two Sisters")
+  blow(tab, "south south")
+  expect tab.is_visible("The waterskins are dry")
+  tab.reload()
+  tab.click("Crossings")
+  expect tab.texts(css("#total")) == ["You have 3 of 36 stars."]
+  expect tab.count(css("dialog li:first-child .earned")) == 3
+}
+
+test "a journey goes on after a reload, or after choosing the same crossing" {
+  tab = open_game()
+  choose(tab, "Hare and Tortoise")
+  blow(tab, "east south")
+  tab.reload()
+  choose(tab, "Hare and Tortoise")
+  expect supplies(tab) == ["4 of 6", "2 of 4", "2 · par 4"]
+  tab.click("Undo")
+  tab.reload()
+  expect supplies(tab) == ["5 of 6", "1 of 4", "1 · par 4"]
+}
+
+test "a bookmark that makes no sense opens the first crossing" {
+  tab = open_game()
+  choose(tab, "Hare and Tortoise")
+  blow(tab, "east")
+  sound = tab.stored(:local, "bookmark") else panic("nothing was saved")
+  tab.store(:local, "bookmark", each("nonsense", sound.replace("2", "99")))
+  tab.reload()
+  expect tab.is_visible("The First Knot") and tab.is_disabled("Undo")
+}
+
+test "the keys release no wind behind a dialog" {
+  tab = open_game()
+  tab.click("Crossings")
+  tab.press("up")
+  tab.press("escape")
+  expect tab.count(css("dialog")) == 0 and tab.is_disabled("Undo")
+}

@@ -1,0 +1,33 @@
+p { margin: 0; color: var(--faded); }
+
+ol {
+  display: grid;
+  grid-template-columns: repeat(auto-fill, minmax(min(10rem, 45%), 1fr));
+  gap: 0.5rem;
+  margin: 0;
+  padding: 0;
+  list-style: none;
+}
+
+li { display: grid; margin: 0; }
+
+button {
+  display: grid;
+  grid-template-columns: 1fr auto;
+  align-content: start;
+  align-items: center;
+  gap: 0.2rem;
+  width: 100%;
+  padding: 0.6rem 0.7rem;
+  border: 1px solid var(--edge);
+  border-radius: 0.6rem;
+  background: var(--night);
+  line-height: 1.2;
+  text-align: start;
+  white-space: normal;
+}
+
+button:hover { background: var(--accent); }
+button[aria-current] { border-color: var(--gold); }
+small { color: var(--gold); }
+strong { grid-column: span 2; font-weight: 500; }
