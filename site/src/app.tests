@@ -99,3 +99,17 @@ test "dunes of each size move and merge on the canvas, and an uncovered well ref
   expect supplies(tab) == ["3 of 3", "2 of 4", "2 · par 4"]
   expect narration(tab).ends_with("The caravan walked on, and refilled at the well.")
 }
+
+test "a hint names the next wind or the days to undo, and goes when the journey changes" {
+  tab = open_game()
+  tab.click("Hint")
+  expect narration(tab) == "“Blow north,” sings the hoopoe. “The town is 3 days off.”"
+  expect tab.texts(css(".aimed strong")) == ["north"]
+  choose(tab, "The Two Sisters")
+  expect not narration(tab).contains("hoopoe")
+  blow(tab, "south south")
+  tab.click("Hint")
+  expect narration(tab) == "“No wind can save you now,” sighs the hoopoe. “Undo 2 days.”"
+  tab.click("Undo")
+  expect narration(tab).starts_with("Day 1.")
+}

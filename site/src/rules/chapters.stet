@@ -228,7 +228,7 @@ pub const chapters: List<Tale> = [
     id: :chapter(11),
     title: "The Serpent Road",
     story: "It was laid out by a man who was paid by the mile.",
-    lesson: "If the way is lost, the hoopoe knows how many days to take back.",
+    lesson: "If the way is lost, ask for a hint. The hoopoe knows how many days to undo.",
     par: 9,
     crossing: chart.read(
       start_column: 4,

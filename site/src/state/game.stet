@@ -4,6 +4,7 @@ import ../picture/playback { Playback }
 import ../rules/book
 import ../rules/chapters { chapters }
 import ../rules/grid { Wind }
+import ../rules/hoopoe { Advice }
 import ../rules/journey { Day, Journey }
 import ../rules/tale { Tale }
 import ./saved
@@ -26,6 +27,8 @@ pub live foreseen = if @aimed is some(wind) and not @is_blowing {
 }
 
 live is_blowing = @acting is some(playback) and playback.blowing() < 1.0
+
+pub var advice: Advice? = none
 
 pub live can_undo = @history.can_undo()
 
@@ -55,6 +58,11 @@ fn advance(wind: Wind) -> Day? {
 
 pub fn aim(wind: Wind?) { @aimed = wind }
 
+pub fn ask_hoopoe() {
+  @advice = hoopoe.advise(@journey)
+  if @advice is some(:blow(wind, _)) { aim(wind) }
+}
+
 pub fn release(wind: Wind) {
   day = advance(wind) else return
   settle()
@@ -83,6 +91,7 @@ action act_out(day: Day) {
 fn settle() {
   saved.keep(@tale.id, @journey)
   @aimed = none
+  @advice = none
   act_out.stop()
   @acting = none
 }

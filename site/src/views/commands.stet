@@ -4,7 +4,7 @@ import ../rules/grid { Wind }
 import ../state/game
 import ./desert
 
-pub type Order = blow(Wind) | aim(Wind) | stop_aiming | undo | start_over
+pub type Order = blow(Wind) | aim(Wind) | stop_aiming | undo | start_over | hint
 
 pub const commands: List<Command<Order>> = [
   command(:blow(:north), "Blow north", "up"),
@@ -18,6 +18,7 @@ pub const commands: List<Command<Order>> = [
   command(:stop_aiming, "Stop foreseeing", "escape"),
   command(:undo, "Undo", "z"),
   command(:start_over, "Start over", "r"),
+  command(:hint, "Hint", "h"),
 ]
 
 fn command(id: Order, label: Text, keys: Keys) -> Command<Order> { Command { id, label, keys } }
@@ -35,5 +36,6 @@ pub fn hear(event: KeyEvent) {
     :stop_aiming => desert.cancel_aim()
     :undo => game.take_back()
     :start_over => game.start_over()
+    :hint => game.ask_hoopoe()
   }
 }

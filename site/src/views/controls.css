@@ -1,6 +1,6 @@
 /* There's room for three lines, so that the buttons don't move as the words change. */
 #narrator { min-height: 3.9em; margin: 0; line-height: 1.3; align-content: center; }
-b { color: var(--gold); }
+b, em { color: var(--gold); }
 
 .tools { display: flex; gap: 0.4rem; }
 .tools button { flex: 1 1 auto; padding-inline: 0.5rem; touch-action: manipulation; }

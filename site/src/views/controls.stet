@@ -16,6 +16,9 @@ pub view Controls() {
     <button disabled={game.journey.days.is_empty()} on.click={game.start_over()}>
       <Icon name={icons.rotate_ccw}/>"Start over"
     </button>
+    <button disabled={game.journey.fate() == :arrived} on.click={game.ask_hoopoe()}>
+      <Icon name={icons.bird}/>"Hint"
+    </button>
   </div>
 }
 
@@ -23,7 +26,9 @@ view Narrator() {
   live crossing = game.journey.crossing
 
   <p id="narrator" role="status">
-    if game.journey.days.last() is some(day) {
+    if game.advice is some(advice) {
+      <em>{advice.spoken()}</em>
+    } else if game.journey.days.last() is some(day) {
       <b>"Day {game.journey.days.size}. "</b>
       {words.report(@crossing, day)}
     } else {
