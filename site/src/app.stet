@@ -1,4 +1,5 @@
 import icons { Icon }
+import locale
 import ./rules/chapters { chapters }
 import ./state/game
 import ./views/commands
@@ -22,6 +23,7 @@ view Page() {
         <p class="which">
           match game.tale.id {
             :chapter(number) => "Crossing {number} of {chapters.size}"
+            :mirage(date) => "{locale.date(date, style: :long)}"
           }
         </p>
         <h2>{game.tale.title}</h2>

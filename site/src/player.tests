@@ -2,9 +2,10 @@
 import test_tabs { BrowserTab, TestColor, css, open_blank_tab, wait }
 
 // Every frame is really painted, so the tests ask for few of them.
-pub fn open_game() -> BrowserTab {
+pub fn open_game(time_zone: Str = "UTC") -> BrowserTab {
   tab = open_blank_tab()
   tab.set_frame_rate(4)
+  tab.set_time_zone(time_zone)
   tab.visit("/")
   tab
 }

@@ -1,6 +1,6 @@
 // Moving between crossings, and what's kept between visits.
 import test_tabs { css }
-import ./player { blow, choose, open_game, supplies }
+import ./player { blow, choose, narration, open_game, supplies }
 
 with test_tabs
 
@@ -54,4 +54,24 @@ test "the keys release no wind behind a dialog" {
   tab.press("up")
   tab.press("escape")
   expect tab.count(css("dialog")) == 0 and tab.is_disabled("Undo")
+}
+
+test "the day's mirage can be crossed, is kept through a reload, and is new the next day" {
+  tab = open_game(time_zone: "Pacific/Pago_Pago")
+  tab.set_reduced_motion(true)
+  choose(tab, "The Mirage")
+  while tab.is_enabled("Hint") {
+    tab.click("Hint")
+    tab.click("Blow {tab.texts(css(".aimed strong"))[0]}")
+  }
+
+  tab.reload()
+  expect narration(tab).ends_with("The caravan reached the town.")
+  tab.click("All crossings")
+  expect tab.count(css("dialog .earned")) == 3
+
+  // It's always a later date on this side of the date line.
+  tomorrow = open_game(time_zone: "Pacific/Kiritimati")
+  tomorrow.click("All crossings")
+  expect tomorrow.count(css("dialog .earned")) == 0
 }

@@ -1,14 +1,16 @@
 // A crossing with its name, its story and the score to aim for.
 import json { Json }
+import time { Date }
 import ./crossing { Crossing }
 
 // Chapters are numbered from 1.
-pub type TaleId = | chapter(Int)
+pub type TaleId = chapter(Int) | mirage(Date)
 pub TaleId is Json
 
 pub fn TaleId.key(self) -> Text {
   match self {
     :chapter(number) => "chapter {number}"
+    :mirage(date) => "mirage {date}"
   }
 }
 

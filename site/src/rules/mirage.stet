@@ -1,0 +1,69 @@
+// A new crossing for each date, which is the same for everyone.
+import random { Rng }
+import time { Date }
+import ./bag { Bag }
+import ./chart
+import ./crossing { Crossing }
+import ./grid { Column, Square, Wind, columns, rows }
+import ./journey { Journey }
+import ./sand { DuneSize, Sand }
+import ./solver
+import ./tale { Tale }
+
+// Each is the column that a road starts in, and its stages.
+const roads: List<(Column, Text)> = [
+  (1, "eee een/e nnw www/s wnn een"),
+  (6, "nww www/s nne eee/s enn wwn"),
+  (7, "nnn wws/w sww/s wnn nee/n enn"),
+  (0, "nee nnw/w nne ees/s ee nn"),
+  (3, "wwn nnn/w ees see/s enn wnn"),
+  (5, "een nww/n www wnn/w nee/s een"),
+  (2, "nnw nne/n ess see/s enn nww/s nn"),
+]
+
+const dune_sizes: List<DuneSize> = [1, 1, 1, 2, 2, 2, 2, 3, 3, 3, 4, 5]
+
+// Scatters sand until the road can be walked without losing a day, though not without thought.
+pub fn for_date(date: Date) -> Tale {
+  var rng = random.new(date.day_number())
+  (start_column, road) = roads[date.day_number().floor_mod(roads.size)]
+  bag = Bag { north: 2, east: 2, south: 2, west: 2 }
+  var crossing = chart.read(start_column, road, dunes: "", bag: bag, skins: 2)
+  par = crossing.stages.size
+  loop {
+    crossing.sand = scattered(edit rng, sparing: crossing.start)
+    if solver.way_within(crossing, crossing.outset(), par) is none { continue }
+    if not yields_to_haste(crossing) { break }
+  }
+
+  Tale {
+    id: :mirage(date),
+    title: "The Mirage",
+    story: "This road wasn't here yesterday, and by tomorrow there will be another.",
+    lesson: "Every guide sees the same mirage today. It can be crossed without losing a day.",
+    par,
+    crossing,
+  }
+}
+
+fn scattered(edit rng: Rng, sparing: Square) -> Sand {
+  squares = List.filled_by(columns * rows, i => Square { column: i % columns, row: i / columns })
+  var sand = Sand {}
+  for i, square in rng.sample(squares.filter(it => it != sparing), dune_sizes.size) {
+    sand.dunes[square] = dune_sizes[i]
+  }
+
+  sand
+}
+
+// Whether a guide arrives who never looks more than a day ahead.
+fn yields_to_haste(crossing: Crossing) -> Bool {
+  var journey = Journey(crossing)
+  loop {
+    days = Wind.all.filter_map(wind => journey.forecast(wind))
+    best = days.max_by(day => (day.dusk.water, day.dusk.stages_done)) else break
+    _ = journey.release(best.wind)
+  }
+
+  journey.fate() == :arrived
+}
