@@ -17,6 +17,7 @@
 
   --background: var(--night);
   --foreground: var(--parchment);
+  --primary-text: var(--gold);
   --card: var(--dusk);
   --popover: var(--dusk);
   --secondary: #34326e;

@@ -53,10 +53,12 @@ p { margin: 0; line-height: 1.3; }
 }
 
 @media (max-width: 52rem) {
-  .page { max-width: 38rem; padding-inline: 0.5rem; }
+  .page { max-width: 38rem; padding-inline: 0.5rem; font-size: 0.95rem; }
+  header button { padding-inline: 0.6rem; }
   header { height: 2.8rem; }
   h1 { font-size: 1.05rem; }
   h2 { font-size: 1.25rem; }
+  .story { margin: 0; font-size: 0.85rem; }
   main { grid-template: "title" "picture" "controls" / minmax(0, 1fr); gap: 0.5rem; }
   .frame { padding: 2px; border-radius: 11px; }
   .controls { gap: 0.6rem; }

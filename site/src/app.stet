@@ -2,39 +2,61 @@ import icons { Icon }
 import locale
 import ./rules/chapters { chapters }
 import ./state/game
+import ./state/sound
 import ./views/commands
 import ./views/contents { Contents }
 import ./views/controls { Controls }
 import ./views/desert { Desert }
 import ./views/ending { Ending }
+import ./views/help { Help }
 
 var shows_contents = false
+var shows_help = false
 
 view Page() {
   <div class="page" on.keydown={commands.hear(event)}>
-    <header>
-      <h1>"Wells Under Walking Dunes"</h1>
-      <button class="ghost" aria-label="Crossings" on.click={@shows_contents = true}>
-        <Icon name={icons.map}/><span class="wide-only">"Crossings"</span>
-      </button>
-    </header>
+    <Header/>
     <main>
-      <hgroup>
-        <p class="which">
-          match game.tale.id {
-            :chapter(number) => "Crossing {number} of {chapters.size}"
-            :mirage(date) => "{locale.date(date, style: :long)}"
-          }
-        </p>
-        <h2>{game.tale.title}</h2>
-        <p class="story">{game.tale.story}</p>
-      </hgroup>
+      <Heading/>
       <div class="frame">
         <Desert/>
         if game.acting is none { <Ending on.browse={@shows_contents = true}/> }
       </div>
       <div class="controls"><Controls/></div>
     </main>
+    if @shows_help { <Help on.close={@shows_help = false}/> }
     if @shows_contents { <Contents on.close={@shows_contents = false}/> }
   </div>
+}
+
+view Header() {
+  <header>
+    <h1>"Wells Under Walking Dunes"</h1>
+    <button class="ghost" aria-label="Crossings" on.click={@shows_contents = true}>
+      <Icon name={icons.map}/><span class="wide-only">"Crossings"</span>
+    </button>
+    <button class="ghost" aria-label="How to play" on.click={@shows_help = true}>
+      <Icon name={icons.book_open}/><span class="wide-only">"How to play"</span>
+    </button>
+    <button
+      class="ghost"
+      aria-label={if sound.is_on { "Mute" } else { "Unmute" }}
+      on.click={sound.toggle()}
+    >
+      <Icon name={if sound.is_on { icons.volume_2 } else { icons.volume_x }}/>
+    </button>
+  </header>
+}
+
+view Heading() {
+  <hgroup>
+    <p class="which">
+      match game.tale.id {
+        :chapter(number) => "Crossing {number} of {chapters.size}"
+        :mirage(date) => "{locale.date(date, style: :long)}"
+      }
+    </p>
+    <h2>{game.tale.title}</h2>
+    <p class="story">{game.tale.story}</p>
+  </hgroup>
 }

@@ -113,3 +113,20 @@ test "a hint names the next wind or the days to undo, and goes when the journey 
   tab.click("Undo")
   expect narration(tab).starts_with("Day 1.")
 }
+
+test "the legend gives each size's distance, and the help opens and closes" {
+  tab = open_game()
+  expect tab.texts(css(".legend b")) == ["Size 1", "Size 2", "3 and up"]
+  expect tab.texts(css(".legend small")) == ["goes 3 squares", "goes 2 squares", "goes 1 square"]
+  tab.click("How to play")
+  expect tab.has_text(css("dialog"), "Foresee north")
+  tab.click("Close")
+  expect tab.count(css("dialog")) == 0
+}
+
+test "on a phone, the desert and all four winds are in sight together" {
+  tab = open_game()
+  tab.resize(375, 667)
+  expect not tab.overflows_horizontally(css("html"))
+  expect tab.bounding_boxes(css(".winds button")).count(box => box.y + box.height <= 667.0) == 4
+}

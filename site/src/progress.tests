@@ -75,3 +75,13 @@ test "the day's mirage can be crossed, is kept through a reload, and is new the 
   tomorrow.click("All crossings")
   expect tomorrow.count(css("dialog .earned")) == 0
 }
+
+test "the sound can be turned off in the middle of a day, and stays off" {
+  tab = open_game()
+  tab.click("Blow north")
+  tab.click("Mute")
+  tab.reload()
+  tab.click("Blow south")
+  expect tab.is_visible("Unmute") and supplies(tab) == ["4 of 6", "2 of 3", "2 · par 3"]
+  expect tab.browser_messages() == []
+}

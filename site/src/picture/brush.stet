@@ -54,7 +54,7 @@ pub fn below_horizon(pen: Pen, paint: fn()) {
 
 // Writes centered text with an edge round it, so that it can be read over anything.
 pub fn write(pen: Pen, text: Str, at: Point, color: Str, edge: Str) {
-  pen.font = "bold 23px system-ui, sans-serif"
+  pen.font = "bold 25px system-ui, sans-serif"
   pen.text_align = :center
   pen.text_baseline = :middle
   pen.stroke_style = edge

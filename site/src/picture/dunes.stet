@@ -3,11 +3,11 @@ import ../rules/sand { Distance, DuneSize, reach }
 import ./brush { Pen, fill, oval, placed, stroke, write }
 import ./layout { Point, point }
 
-pub data Colors { lit: Text, shaded: Text }
+pub data Colors { lit: Literal, shaded: Literal }
 
 // Dunes that travel equally far have the same color.
 pub table colors_for(distance: Distance) -> Colors {
-  3 => Colors { lit: "#ffd04f", shaded: "#dd9c26" }
+  3 => Colors { lit: "#fbc63c", shaded: "#dd9c26" }
   2 => Colors { lit: "#f79c3e", shaded: "#cc6c28" }
   1 => Colors { lit: "#d9683f", shaded: "#98402f" }
 }

@@ -8,7 +8,7 @@ pub const chapters: List<Tale> = [
     id: :chapter(1),
     title: "The First Knot",
     story: "Grandmother left you three camels and a bag that sighs at night.",
-    lesson: "A wind moves every dune. If that clears the next stage of the road, the caravan walks it.",
+    lesson: "Reach the town. Each wind moves every dune, and if that leaves the outlined squares clear, the caravan walks on.",
     par: 3,
     crossing: chart.read(
       start_column: 3,

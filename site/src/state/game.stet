@@ -8,6 +8,7 @@ import ../rules/hoopoe { Advice }
 import ../rules/journey { Day, Journey }
 import ../rules/tale { Tale }
 import ./saved
+import ./sound
 
 pub var tale = chapters[0]
 pub var journey = Journey(@tale.crossing)
@@ -28,6 +29,7 @@ pub live foreseen = if @aimed is some(wind) and not @is_blowing {
 
 live is_blowing = @acting is some(playback) and playback.blowing() < 1.0
 
+// The latest hint, for as long as it applies.
 pub var advice: Advice? = none
 
 pub live can_undo = @history.can_undo()
@@ -66,6 +68,7 @@ pub fn ask_hoopoe() {
 pub fn release(wind: Wind) {
   day = advance(wind) else return
   settle()
+  sound.play_day(@journey.crossing, day)
   if not prefers_stillness() { act_out(day) }
 }
 
@@ -92,13 +95,13 @@ fn settle() {
   saved.keep(@tale.id, @journey)
   @aimed = none
   @advice = none
+  sound.hush()
   act_out.stop()
   @acting = none
 }
 
 pub fn take_back() {
-  @history.undo(edit @journey)
-  settle()
+  if @history.undo(edit @journey) { settle() }
 }
 
 // This can be undone too, so that a slip of the hand costs nothing.

@@ -2,6 +2,7 @@
 import icons { Icon }
 import ../rules/words
 import ../state/game
+import ./legend { Legend }
 import ./supplies { Supplies }
 import ./winds { Winds }
 
@@ -20,6 +21,10 @@ pub view Controls() {
       <Icon name={icons.bird}/>"Hint"
     </button>
   </div>
+  <p class="tip">
+    "Point at a wind, or drag across the desert, to see what it will do before you let it go."
+  </p>
+  <Legend/>
 }
 
 view Narrator() {

@@ -1,6 +1,6 @@
 .ending {
   position: absolute;
-  inset: auto 0 14% 0;
+  inset: auto 0 8% 0;
   display: grid;
   justify-items: center;
   gap: 0.6rem;
@@ -9,7 +9,7 @@
   padding: 1.2rem 1rem;
   border: 1px solid var(--gold);
   border-radius: 1rem;
-  background: rgb(23 22 58 / 0.95);
+  background: var(--night);
   box-shadow: 0 0.8rem 2.5rem rgb(60 20 20 / 0.5);
   text-align: center;
 }
