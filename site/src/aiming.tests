@@ -1,6 +1,6 @@
 // Choosing a wind by pointer, finger and keyboard.
 import test_tabs { BrowserTab, css, wait }
-import ./player { color_in, narration, open_game, painted_row, supplies }
+import ./player { choose, color_in, narration, open_game, painted_row, supplies }
 
 with test_tabs
 
@@ -13,7 +13,7 @@ test "hovering over a wind foresees it, and spends nothing" {
   expect prediction(tab) == "Sand will block the way." and painted_row(tab, 4) == ".GGG...."
 
   // The stage's far square is marked in red, and its near one in green.
-  expect [4, 5].map(row => color_in(tab, 3, row, 36, -30)) == ["#f7a9a0", "#d3eec2"]
+  expect [4, 5].map(row => color_in(tab, 3, row, -36, -30)) == ["#f7a9a0", "#d3eec2"]
 
   tab.hover("Blow north")
   expect prediction(tab) == "The way will be clear."
@@ -85,4 +85,18 @@ test "the keys foresee, blow and go back, and a held key blows only once" {
   expect supplies(tab) == ["4 of 6", "2 of 3", "2 · par 3"]
   tab.press("r")
   expect supplies(tab) == ["6 of 6", "0 of 3", "0 · par 3"]
+}
+
+test "asking for a wind that the bag lacks says so, and spends nothing" {
+  tab = open_game()
+  choose(tab, "The Stolen Wind")
+  tab.press("up")
+  expect prediction(tab) == "The bag has no wind that blows north." and tab.is_disabled("Undo")
+}
+
+test "the keys still work after a click has used up a wind" {
+  tab = open_game()
+  for _ in 0..3 { tab.click("Blow east") }
+  tab.press("z")
+  expect supplies(tab)[2] == "2 · par 3"
 }

@@ -1,5 +1,5 @@
 import test_tabs { css, wait }
-import ./player { blow, choose, narration, open_game, painted_row, supplies }
+import ./player { blow, choose, is_caravan_in, narration, open_game, painted_row, supplies }
 
 with test_tabs
 
@@ -20,6 +20,7 @@ test "the figures and the narrator follow each day" {
   blow(tab, "east")
   expect narration(tab) == "Day 2. The wind blew east. The caravan walked on."
   expect supplies(tab) == ["4 of 6", "1 of 3", "2 · par 3"]
+  expect [6, 4, 2].map(row => is_caravan_in(tab, 3, row)) == [false, true, false]
   expect (tab.count(css(".skin.full")), tab.count(css(".skin"))) == (4, 6)
   blow(tab, "east")
   expect tab.is_disabled("Blow east") and tab.is_enabled("Blow west")

@@ -34,6 +34,11 @@ pub fn color_in(tab: BrowserTab, column: Int, row: Int, dx: Int, dy: Int) -> Tex
   "#{r.hex(2)}{g.hex(2)}{b.hex(2)}"
 }
 
+// The lead camel wears a red cloth.
+pub fn is_caravan_in(tab: BrowserTab, column: Int, row: Int) -> Bool {
+  color_in(tab, column, row, -15, -5) == "#d6405c"
+}
+
 // Reads a row off the canvas: a dune of size 1 or 2, G for a great one, and w for open water.
 pub fn painted_row(tab: BrowserTab, row: Int) -> Text {
   marks = List.filled_by(8, column => match color_in(tab, column, row, 14, 4) {

@@ -89,12 +89,17 @@ fn mark_square(pen: Pen, square: Square, inside: Str, edge: Str) {
   })
 }
 
-// A round stone marks the end of each stage that's still to be walked.
 pub fn paint_camps(pen: Pen, crossing: Crossing, stages_done: Size) {
   for stage in stages_done + 1..=crossing.stages.size {
-    at = center(crossing.camp_after(stage))
-    oval(pen, "#a67b52", at + point(0, 2), 24, 19)
-    oval(pen, "#fff4da", at, 21, 15)
-    placed(pen, at, 1, () => fill(pen, "#a67b52", "M0-10L4-3L14 0L4 3L0 10L-4 3L-14 0L-4-3Z"))
+    placed(pen, center(crossing.camp_after(stage)), 1, () => paint_waystone(pen))
   }
+}
+
+// A round stone marks the end of a stage. Its pennant still shows when a dune hides the stone.
+fn paint_waystone(pen: Pen) {
+  stroke(pen, "#7a5236", 2.5, "M21-4V-37")
+  fill(pen, "#4a56b8", "M22-37L42-30L22-23Z")
+  oval(pen, "#a67b52", point(0, 2), 24, 19)
+  oval(pen, "#fff4da", point(0, 0), 21, 15)
+  fill(pen, "#a67b52", "M0-10L4-3L14 0L4 3L0 10L-4 3L-14 0L-4-3Z")
 }

@@ -66,7 +66,8 @@ pub fn ask_hoopoe() {
 }
 
 pub fn release(wind: Wind) {
-  day = advance(wind) else return
+  // A wind that's refused stays aimed, so that the page can say why.
+  day = advance(wind) else return aim(wind)
   settle()
   sound.play_day(@journey.crossing, day)
   if not prefers_stillness() { act_out(day) }

@@ -81,6 +81,8 @@ pub view Desert() {
   <div aria-live="polite">
     if game.foreseen is some(day) {
       <p id="prediction">{words.prediction(game.journey.crossing, day)}</p>
+    } else if game.aimed is some(wind) and not game.journey.now.bag.has(wind) {
+      <p id="prediction">"The bag has no wind that blows {wind.name}."</p>
     }
   </div>
 }

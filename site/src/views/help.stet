@@ -16,7 +16,7 @@ pub view Help(on.close) {
       </li>
       <li>
         <b>"The caravan walks "</b>
-        "to the next round stone, if no dune has landed on the outlined squares. Otherwise it waits. "
+        "to the next flag, if no dune has landed on the outlined squares. Otherwise it waits. "
         "A dune that lands on the caravan does no harm."
       </li>
       <li>

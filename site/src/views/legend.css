@@ -2,7 +2,7 @@ ul {
   display: grid;
   grid-template-columns: repeat(3, 1fr);
   margin: 0;
-  padding: 0.5rem 0 0;
+  padding: 0.2rem 0 0;
   border-top: 1px solid var(--edge);
   list-style: none;
 }

@@ -1,11 +1,12 @@
 .winds {
+  --row: clamp(2.5rem, 14dvh - 2.8rem, 5.4rem);
   display: grid;
   grid-template: ". north ." "west bag east" ". south ." / 1fr 1fr 1fr;
   gap: 0.25rem;
   align-items: center;
 }
 
-.bag { grid-area: bag; height: 3.6rem; justify-self: center; }
+.bag { grid-area: bag; height: var(--row); justify-self: center; }
 .to-north { grid-area: north; }
 .to-east { grid-area: east; --turn: 90deg; }
 .to-south { grid-area: south; --turn: 180deg; }
@@ -16,7 +17,7 @@ button {
   grid-template-columns: auto auto;
   gap: 0 0.35rem;
   place-content: center;
-  height: 3.4rem;
+  height: var(--row);
   padding: 0;
   border-radius: 0.8rem;
   background: linear-gradient(#fbefd5, #efd7a5);
