@@ -131,3 +131,8 @@ test "on a phone, the desert and all four winds are in sight together" {
   expect not tab.overflows_horizontally(css("html"))
   expect tab.bounding_boxes(css(".winds button")).count(box => box.y + box.height <= 667.0) == 4
 }
+
+test "random clicks and reloads break nothing" {
+  tab = open_game()
+  tab.run_random_steps(60)
+}

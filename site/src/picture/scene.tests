@@ -16,3 +16,15 @@ test "a dune that goes over an edge is seen leaving, and coming back" {
   halfway = drifting(Drift { from, to, size: 3, distance: 1 }, :east, 0.5)
   expect halfway.map(dune => dune.at) == [point(800, 214), point(0, 214)]
 }
+
+test "dunes show their own sizes while they travel, and the sum once they've merged" {
+  crossing = chapters[3].crossing
+  day = Journey(crossing).forecast(:east) else panic("no such wind")
+  sizes = [0.5, 1.5].map(seconds => {
+    during(crossing, Playback { day, seconds }).dunes
+      .filter(it => it.at.y == 550.0)
+      .map(it => it.size)
+  })
+
+  expect sizes[0] == [1, 2, 4] and sizes[1] == [2, 5]
+}

@@ -1,4 +1,6 @@
 import ./checks
+import ./crossing { Crossing, Position }
+import ./grid { Wind }
 import ./solver
 
 test "each chapter is well laid out, and its par is the fewest winds possible" {
@@ -18,4 +20,21 @@ test "from the fourth chapter on, none can be crossed without its wells" {
 
 test "par earns three stars, one wind more earns two, and any arrival earns one" {
   expect [3, 4, 5, 12].map(winds => chapters[0].stars_for(winds)) == [3, 2, 1, 1]
+}
+
+// Whether the town can be reached by a guide who never chooses to be held up.
+fn can_hurry(crossing: Crossing, position: Position) -> Bool {
+  if crossing.fate(position) == :arrived { return true }
+  var choices = List<Position>()
+  for wind in Wind.all {
+    if crossing.allows(position, wind) { choices.push(crossing.after_day(position, wind)) }
+  }
+
+  farthest = choices.map(dusk => dusk.stages_done).max()
+  choices.any(dusk => dusk.stages_done == farthest and can_hurry(crossing, dusk))
+}
+
+test "The Patient Camel is the first chapter in which you have to block your own road" {
+  tale = chapters.first_where(it => not can_hurry(it.crossing, it.crossing.outset()))
+  expect tale?.title == "The Patient Camel"
 }

@@ -68,6 +68,9 @@ pub fn Crossing.fate(self, position: Position) -> Fate {
 }
 
 pub fn Crossing.allows(self, position: Position, wind: Wind) -> Bool {
+  claim result
+    == (position.stages_done < @stages.size and position.water > 0 and position.bag.count(wind) > 0)
+
   @fate(position) == :traveling and position.bag.has(wind)
 }
 
@@ -87,6 +90,13 @@ pub fn Crossing.after_day(self, dawn: Position, wind: Wind) -> Position {
   // It refills if it stops by an uncovered well, and otherwise uses a day's water.
   spec has_well = @well_after(result.stages_done) is some(well) and result.sand.size_at(well) == 0
   claim result.water == if has_well { @skins } else { dawn.water - 1 }
+
+  // Water never comes out of dry ground, or from under a dune.
+  claim if result.water >= dawn.water {
+    result.stages_done > 0
+      and @stages[result.stages_done - 1].well is some(source)
+      and not result.sand.dunes.has(source)
+  }
 
   sand = dawn.sand.blown(wind)
   can_walk = @stages[dawn.stages_done].is_clear(sand)
