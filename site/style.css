@@ -18,6 +18,7 @@
   --background: var(--night);
   --foreground: var(--parchment);
   --primary-text: var(--gold);
+  --destructive: #ffa39a;
   --card: var(--dusk);
   --popover: var(--dusk);
   --secondary: #34326e;

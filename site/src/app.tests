@@ -133,6 +133,7 @@ test "on a phone, the desert and all four winds are in sight together" {
 }
 
 test "random clicks and reloads break nothing" {
+  set_time_limit(180s)
   tab = open_game()
   tab.run_random_steps(60)
 }

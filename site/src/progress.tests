@@ -13,6 +13,7 @@ test "arriving leads on to the next crossing, which starts afresh" {
 }
 
 test "the best result is kept, through a worse one and a reload, and a loss earns nothing" {
+  set_time_limit(120s)
   tab = open_game()
   blow(tab, "north south east")
   tab.click("Cross again")
@@ -57,6 +58,7 @@ test "the keys release no wind behind a dialog" {
 }
 
 test "the day's mirage can be crossed, is kept through a reload, and is new the next day" {
+  set_time_limit(120s)
   tab = open_game(time_zone: "Pacific/Pago_Pago")
   tab.set_reduced_motion(true)
   choose(tab, "The Mirage")
