@@ -3,7 +3,6 @@
 @palette { color: #e9b544 }
 
 :root {
-  color-scheme: dark;
   --font-sans: "Iowan Old Style", "Palatino Linotype", Palatino, Georgia, "Liberation Serif", serif;
   --font-heading: var(--font-sans);
   --font-size: 17px;
@@ -14,11 +13,13 @@
   --parchment: #f8ecd2;
   --faded: #bdb5d6;
   --water: #5cc8e8;
+}
 
+/* It's always night here, so index.html gives the whole page this class. */
+:root.dark {
   --background: var(--night);
   --foreground: var(--parchment);
   --primary-text: var(--gold);
-  --destructive: #ffa39a;
   --card: var(--dusk);
   --popover: var(--dusk);
   --secondary: #34326e;

@@ -32,6 +32,10 @@ pub fn Journey.allows(self, wind: Wind) -> Bool { @crossing.allows(@now, wind) }
 
 // The day that a wind would bring.
 pub fn Journey.forecast(self, wind: Wind) -> Day? {
+  claim if result is some(day) {
+    @allows(wind) and day == Day { wind, dawn: @now, dusk: @crossing.after_day(@now, wind) }
+  }
+
   if not @allows(wind) { return none }
   Day { wind, dawn: @now, dusk: @crossing.after_day(@now, wind) }
 }
