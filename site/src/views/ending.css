@@ -14,6 +14,9 @@
   text-align: center;
 }
 
+/* A loss is told over the sky, so that the player can see what went wrong. */
+.lost { inset: 1rem 0 auto; padding-block: 0.7rem; gap: 0.4rem; }
+
 h3 { margin: 0; color: var(--gold); font-size: 1.5rem; }
 p { margin: 0; line-height: 1.3; text-wrap: balance; }
 .prize { display: grid; font-size: 2rem; }

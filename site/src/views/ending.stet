@@ -38,7 +38,7 @@ view Arrival(on.browse) {
 }
 
 view Loss(title: Str) {
-  <section class="ending" aria-labelledby="ending">
+  <section class="ending lost" aria-labelledby="ending">
     <h3 id="ending">{title}</h3>
     <p>"“No, no,” says the storyteller. “That isn't how it went.”"</p>
     <div class="row">
