@@ -22,8 +22,41 @@ pub type Journey {
   claim @now.bag.total() + @days.size == @crossing.bag.total()
   claim @now.water <= @crossing.skins
   claim @now.stages_done <= @days.size and @now.stages_done <= @crossing.stages.size
+  // The days lead from the outset to now without a gap, and each one followed the rules.
+  claim identical(@now, position_after(@crossing, @days, @days.size))
+  claim every i, day in @days {
+    identical(day.dawn, position_after(@crossing, @days, i)) and day.is_lawful(@crossing)
+  }
+
+spec fn position_after(crossing: Crossing, days: [Day], count: Int) -> Position {
+  days.get(count - 1)?.dusk else crossing.outset()
+}
+
+spec fn Day.is_lawful(self, crossing: Crossing) -> Bool {
+  crossing.allows(@dawn, @wind)
+    and crossing.after_day(@dawn, @wind) returns _
+    and identical(@dusk, crossing.after_day(@dawn, @wind))
+}
+
+// A journey is saved as its winds alone, and this is why that loses nothing.
+pub proof fn winds_decide_the_journey(played: Journey, replayed: Journey) {
+  require identical(played.crossing, replayed.crossing)
+  require played.days.map(day => day.wind) == replayed.days.map(day => day.wind)
+  claim identical(played.now, replayed.now)
+
+  prove every count in 0..=played.days.size {
+    identical(
+      position_after(played.crossing, played.days, count),
+      position_after(replayed.crossing, replayed.days, count),
+    )
+  }
+}
 
 pub fn Journey.new(crossing: Crossing) -> Journey {
+  claim identical(result.crossing, crossing) and result.days.is_empty()
+  claim result.now.sand == crossing.sand and result.now.bag == crossing.bag
+  claim result.now.stages_done == 0 and result.now.water == crossing.skins
+
   Journey { crossing, days: [], now: crossing.outset() }
 }
 
@@ -47,6 +80,10 @@ pub fn Journey.release(edit self, wind: Wind) -> Day? {
   // The forecast always comes true.
   claim result == (old self).forecast(wind)
   claim if result is some(day) { @now == day.dusk } else { identical(self, old self) }
+
+  // The crossing stays as it was, and the days gain just this one.
+  claim identical(@crossing, old @crossing)
+  claim if result is some(day) { identical(@days, old @days + [day]) }
 
   day = try @forecast(wind)
   @now = day.dusk
