@@ -1,8 +1,16 @@
 // Moving between crossings, and what's kept between visits.
-import test_tabs { css }
+import test_tabs { BrowserTab, css }
 import ./player { blow, choose, narration, open_game, supplies }
 
 with test_tabs
+
+// The stars that the list of crossings shows for each chapter.
+fn stars_by_crossing(tab: BrowserTab) -> Text {
+  tab.click("Crossings")
+  stars = List.filled_by(12, i => "{tab.count(css("dialog li:nth-child({i + 1}) .earned"))}")
+  tab.click("Close")
+  stars.join(" ")
+}
 
 test "arriving leads on to the next crossing, which starts afresh" {
   tab = open_game()
@@ -25,6 +33,44 @@ test "the best result is kept, through a worse one and a reload, and a loss earn
   tab.click("Crossings")
   expect tab.texts(css("#total")) == ["You have 3 of 36 stars."]
   expect tab.count(css("dialog li:first-child .earned")) == 3
+}
+
+test "a hint, an Undo and a fresh start cost no star, and earn no other crossing any" {
+  tab = open_game()
+  tab.press("h")
+  expect narration(tab).contains("hoopoe")
+  for key in "right r left z".words() { tab.press(key) }
+  blow(tab, "north south east")
+  expect stars_by_crossing(tab) == "3 0 0 0 0 0 0 0 0 0 0 0"
+}
+
+test "two tabs that play at once keep both records, and a reload resumes the later journey" {
+  set_time_limit(120s)
+  (first, second) = (open_game(), open_game())
+  choose(second, "Hare and Tortoise")
+  blow(first, "east east north")
+  blow(second, "east south west")
+  first.click("Blow north")
+  second.click("Blow west")
+  for tab in [first, second] { expect stars_by_crossing(tab) == "2 3 0 0 0 0 0 0 0 0 0 0" }
+
+  expect supplies(first) == ["2 of 6", "3 of 3", "4 · par 3"]
+  first.reload()
+  expect supplies(first) == ["2 of 6", "4 of 4", "4 · par 4"]
+}
+
+test "the records and the journey that a player has already saved are still understood" {
+  tab = open_game()
+  records = `{"chapter 2":5,"chapter 12":10,"mirage 2027-02-01":6,"mirage 2027-03-01":8}`
+  tab.store(:local, "records", "\{\"fewest_winds\":{records}}")
+  tab.store(:local, "bookmark", `{"tale":{"chapter":2},"winds":["east","south"]}`)
+  tab.reload()
+  expect supplies(tab) == ["4 of 6", "2 of 4", "2 · par 4"]
+  expect stars_by_crossing(tab) == "0 2 0 0 0 0 0 0 0 0 0 3"
+
+  // A test's clock says March 1, and February 1's three stars aren't today's.
+  tab.click("Crossings")
+  expect tab.name_of(css("dialog p + button .stars")) == "1 of 3 stars"
 }
 
 test "a journey goes on after a reload, or after choosing the same crossing" {

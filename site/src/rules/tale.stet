@@ -14,6 +14,16 @@ pub fn TaleId.key(self) -> Text {
   }
 }
 
+// Players' records are saved under these, so their spelling can't change.
+expect TaleId.chapter(12).key() == "chapter 12"
+expect TaleId.mirage(Date { year: 2027, month: 1, day: 8 }).key() == "mirage 2027-01-08"
+
+// No two crossings share a record.
+pub proof fn keys_differ(a: TaleId, b: TaleId) {
+  require a != b
+  claim a.key() != b.key()
+}
+
 pub data Tale {
   id: TaleId,
   title: Text,
@@ -24,5 +34,9 @@ pub data Tale {
 }
 
 pub fn Tale.stars_for(self, winds: Size) -> Int {
+  claim 1 <= result <= 3
+  claim (result == 3) == (winds <= @par)
+  claim (result == 1) == (winds >= @par + 2)
+
   if winds <= @par { 3 } else if winds == @par + 1 { 2 } else { 1 }
 }

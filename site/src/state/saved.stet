@@ -16,10 +16,10 @@ live records = storage.slot("records", Records {})
 
 pub live bookmark = @bookmark_slot.value
 
-pub fn fewest_winds(tale: TaleId) -> Size? { @records.value.fewest_winds.get(tale.key()) }
+pub fn fewest_winds(tale: TaleId) -> Size? { @records.value.best(tale) }
 
 pub fn keep(tale: TaleId, journey: Journey) {
   winds = journey.days.map(day => day.wind)
-  if journey.fate() == :arrived { @records.change(it => it.note(tale.key(), winds.size)) }
+  if journey.fate() == :arrived { @records.change(it => it.note(tale, journey)) }
   @bookmark_slot.set(Bookmark { tale, winds })
 }
