@@ -1,6 +1,6 @@
 // Moving between crossings, and what's kept between visits.
-import test_tabs { BrowserTab, css }
-import ./player { blow, choose, narration, open_game, supplies }
+import test_tabs { BrowserTab, css, wait }
+import ./player { blow, choose, narration, open_game, painted_row, supplies }
 
 with test_tabs
 
@@ -122,6 +122,15 @@ test "the day's mirage can be crossed, is kept through a reload, and is new the 
   tomorrow = open_game(time_zone: "Pacific/Kiritimati")
   tomorrow.click("All crossings")
   expect tomorrow.count(css("dialog .earned")) == 0
+}
+
+test "a mirage that was begun on an earlier date is resumed in that date's desert" {
+  tab = open_game()
+  tab.store(:local, "bookmark", `{"tale":{"mirage":"2027-01-08"},"winds":["west"]}`)
+  tab.reload()
+  wait(500ms)
+  expect tab.is_visible("January 8, 2027")
+  expect [0, 2].map(row => painted_row(tab, row)) == ["G2....2.", "G.1....."]
 }
 
 test "the sound can be turned off in the middle of a day, and stays off" {

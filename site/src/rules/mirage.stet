@@ -25,6 +25,14 @@ const dune_sizes: List<DuneSize> = [1, 1, 1, 2, 2, 2, 2, 3, 3, 3, 4, 5]
 
 // Scatters sand until the road can be walked without losing a day, though not without thought.
 pub fn for_date(date: Date) -> Tale {
+  claim result.id == :mirage(date)
+
+  // Par can be made and can't be beaten, and the hasty guide doesn't arrive at all.
+  claim result.par == result.crossing.stages.size
+  claim solver.can_arrive(result.crossing, result.crossing.outset(), result.par)
+  claim not solver.can_arrive(result.crossing, result.crossing.outset(), result.par - 1)
+  claim not yields_to_haste(result.crossing)
+
   var rng = random.new(date.day_number())
   (start_column, road) = roads[date.day_number().floor_mod(roads.size)]
   bag = Bag { north: 2, east: 2, south: 2, west: 2 }
