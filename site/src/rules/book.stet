@@ -4,6 +4,8 @@ import ./mirage
 import ./tale { Tale, TaleId }
 
 pub fn find(id: TaleId) -> Tale? {
+  claim if result is some(tale) { tale.id == id }
+
   match id {
     :chapter(_) => chapters.first_where(tale => tale.id == id)
     :mirage(date) => mirage.for_date(date)

@@ -34,6 +34,9 @@ pub fn Crossing.outset(self) -> Position {
 pub fn Crossing.road(self) -> List<Square> { [@start] + @stages.flat_map(stage => stage.path) }
 
 pub fn Crossing.camp_after(self, stages_done: Size) -> Square {
+  claim if stages_done == 0 { result == @start }
+  claim if @stages.get(stages_done - 1)?.path.last() is some(end) { result == end }
+
   @stages[..stages_done].flat_map(stage => stage.path).last() else @start
 }
 
@@ -56,6 +59,12 @@ pub fn Crossing.well_after(self, stages_done: Size) -> Square? {
 // Reaching the town on the last of the water, or on the last wind, still counts.
 pub fn Crossing.fate(self, position: Position) -> Fate {
   claim (result == :arrived) == (position.stages_done >= @stages.size)
+
+  // A loss is blamed on something that has really run out, and on the water if both have.
+  claim (result == :out_of_water) == (result != :arrived and position.water == 0)
+  claim if result == :out_of_winds {
+    every wind: Wind { not position.bag.has(wind) }
+  }
 
   // The player is never left on the road with no move to make.
   claim if result == :traveling {

@@ -22,6 +22,13 @@ pub Wind is Json
 
 // The square that's `distance` away, going round the edge if need be.
 pub fn Square.downwind(self, wind: Wind, distance: Int) -> Square {
+  claim match wind {
+    :north => result.column == @column and (result.row + distance - @row) % rows == 0
+    :south => result.column == @column and (result.row - distance - @row) % rows == 0
+    :east => result.row == @row and (result.column - distance - @column) % columns == 0
+    :west => result.row == @row and (result.column + distance - @column) % columns == 0
+  }
+
   Square {
     column: (@column + wind.dx * distance).floor_mod(columns),
     row: (@row + wind.dy * distance).floor_mod(rows),

@@ -17,6 +17,11 @@ pub table reach(size: DuneSize) -> Distance {
   else => 1
 }
 
+pub proof fn each_size_has_its_reach(great: DuneSize) {
+  require great >= 3
+  claim reach(1) == 3 and reach(2) == 2 and reach(great) == 1
+}
+
 pub proof fn smaller_dunes_go_farther(smaller: DuneSize, larger: DuneSize) {
   require smaller < larger
   claim reach(smaller) >= reach(larger)
@@ -25,7 +30,12 @@ pub proof fn smaller_dunes_go_farther(smaller: DuneSize, larger: DuneSize) {
 
 pub spec fn Sand.total(self) -> Int { @dunes.values().sum() }
 pub fn Sand.covers(self, square: Square) -> Bool { @dunes.has(square) }
-pub fn Sand.size_at(self, square: Square) -> Int { @dunes.get(square) else 0 }
+
+pub fn Sand.size_at(self, square: Square) -> Int {
+  claim if @covers(square) { @dunes.get(square) == result } else { result == 0 }
+
+  @dunes.get(square) else 0
+}
 
 // A dune goes its whole reach, unless it catches up with another first and becomes part of it.
 fn Sand.drift(self, from: Square, size: DuneSize, wind: Wind) -> Drift {

@@ -2,17 +2,18 @@
 import ./crossing { Crossing, Position }
 import ./grid { Wind }
 
-// Whether releasing just these winds, in order, gets to the town.
+// Whether releasing just these winds, in order, gets to the town. A day would only fail to return
+// if a dune's size overflowed.
 pub spec fn leads_to_town(crossing: Crossing, position: Position, winds: [Wind]) -> Bool {
   decreases winds.size
 
   first = winds.first() else return crossing.fate(position) == :arrived
   crossing.allows(position, first)
+    and crossing.after_day(position, first) returns _
     and leads_to_town(crossing, crossing.after_day(position, first), winds[1..])
 }
 
-// Whether any choice of winds gets to the town within so many days. A day would only fail to
-// return if a dune's size overflowed.
+// Whether any choice of winds gets to the town within so many days.
 pub spec fn can_arrive(crossing: Crossing, position: Position, days: Int) -> Bool {
   decreases max(days, 0)
   claim if result { crossing.stages.size - position.stages_done <= days }
@@ -23,6 +24,20 @@ pub spec fn can_arrive(crossing: Crossing, position: Position, days: Int) -> Boo
     crossing.allows(position, wind)
       and crossing.after_day(position, wind) returns _
       and can_arrive(crossing, crossing.after_day(position, wind), days - 1)
+  }
+}
+
+// `can_arrive` overlooks no way, so where it says that there's none, no list of winds will do.
+pub proof fn every_way_counts(crossing: Crossing, position: Position, winds: [Wind], days: Int) {
+  require leads_to_town(crossing, position, winds) and winds.size <= days
+  decreases winds.size
+
+  about leads_to_town(crossing, position, winds), can_arrive(crossing, position, days)
+  claim can_arrive(crossing, position, days)
+  claim winds.size <= position.bag.total()
+
+  if winds.first() is some(first) {
+    every_way_counts(crossing, crossing.after_day(position, first), winds[1..], days - 1)
   }
 }
 
@@ -49,6 +64,8 @@ pub fn shortest_way(crossing: Crossing, position: Position) -> List<Wind>? {
       and every fewer in 0..way.size { not can_arrive(crossing, position, fewer) }
     none => not can_arrive(crossing, position, position.bag.total())
   }
+
+  claim (result is not none) == can_arrive(crossing, position, position.bag.total())
 
   for days in 0..=position.bag.total() {
     if way_within(crossing, position, days) is some(way) { return way }
