@@ -30,5 +30,9 @@ pub fn paint(pen: Pen, at: Point, size: DuneSize) {
 }
 
 pub fn paint_size(pen: Pen, at: Point, size: DuneSize) {
+  // The numeral is how a player sees that a merged dune is the sum of its parts.
+  claim before write(_, numeral, _, _, _) { numeral.to_int() == size }
+  claim write.calls.size == 1
+
   write(pen, "{size}", at + point(-4, 11), color: "#fffaf0", edge: "#6e2f22")
 }

@@ -1,0 +1,145 @@
+// What the canvas tells a player, read back from its pixels.
+import test_tabs { BrowserTab, TestColor, css, wait }
+import ./player { blow, choose, open_game }
+import ./rules/chapters { chapters }
+import ./rules/grid { Square, Wind }
+
+with test_tabs
+
+const squares = List.filled_by(56, i => Square { column: i % 8, row: i / 8 })
+
+// In this window the picture has a pixel for each of its units, so a shape is the same in any
+// square.
+fn open_at_full_size(title: Str) -> BrowserTab {
+  tab = open_game()
+  tab.resize(1228, 1000)
+  expect tab.bounding_box(css("canvas")).width == 800.0
+  turn_to(tab, title)
+  tab
+}
+
+fn turn_to(tab: BrowserTab, title: Str) {
+  choose(tab, title)
+  tab.hover(css("h1"))
+  wait(500ms)
+}
+
+// The pixel at `dx` and `dy` from the middle of a square.
+fn pixel(tab: BrowserTab, square: Square, dx: Int, dy: Int) -> TestColor {
+  (x, y) = (50 + 100 * square.column + dx, 214 + 84 * square.row + dy)
+
+  // A point on the very edge of a pixel can be rounded into the one before.
+  tab.color_at(css("canvas"), F64(x) + 0.5, F64(y) + 0.5)
+}
+
+fn color(tab: BrowserTab, square: Square, dx: Int, dy: Int) -> Text {
+  TestColor { r, g, b, .. } = pixel(tab, square, dx, dy)
+  "#{r.hex(2)}{g.hex(2)}{b.hex(2)}"
+}
+
+fn squares_with(tab: BrowserTab, paint: Str, dx: Int, dy: Int) -> Set<Square> {
+  Set.of(squares.filter(square => color(tab, square, dx, dy) == paint))
+}
+
+// Which points of a grid over a square's numeral are white.
+fn numeral_in(tab: BrowserTab, column: Int, row: Int) -> List<Bool> {
+  square = Square { column, row }
+  List.filled_by(80, i => color(tab, square, 2 * (i % 8) - 11, 2 * (i / 8) + 1) == "#fffaf0")
+}
+
+// Reads a row's numerals, given the shapes of 1, 2 and so on. Any other shape is a question mark.
+fn numerals(tab: BrowserTab, row: Int, shapes: [List<Bool>]) -> Text {
+  marks = List.filled_by(8, column => {
+    shape = numeral_in(tab, column, row)
+    if not shape.has(true) { return "." }
+    shapes.find(shape).map(i => "{i + 1}") else "?"
+  })
+
+  marks.join("")
+}
+
+test "a merged dune bears the numeral of the sum of its parts" {
+  set_time_limit(120s)
+
+  // Fonts differ between machines, so the shapes are learned from dunes of sizes 1 to 6.
+  tab = open_at_full_size("The Sleeping Kings")
+  shapes = [(2, 3), (0, 3), (3, 4), (6, 3), (4, 4), (3, 6)].map(
+    ((column, row)) => numeral_in(tab, column, row)
+  )
+  expect Set.of(shapes).size == 6
+
+  // A 1 joins a 3, and a 2 joins a 5 to make a numeral that's none of those.
+  blow(tab, "south")
+  expect numerals(tab, 5, shapes) == "2..4?..."
+
+  turn_to(tab, "The Widow's Well")
+  expect numerals(tab, 4, shapes) == "2.1.4..."
+  blow(tab, "east")
+  expect numerals(tab, 4, shapes) == "..2..5.."
+}
+
+// The squares that a well's stepping stones lead to.
+fn joined_to(tab: BrowserTab, well: Square) -> List<Square> {
+  Wind.all
+    .filter(side => 0 <= well.row + side.dy < 7)
+    .filter(side => color(tab, well, 49 * side.dx, 49 * side.dy) == "#4fa39a")
+    .map(side => well.downwind(side, 1))
+}
+
+test "each well is joined to its own camp, and shows water unless it's buried" {
+  set_time_limit(120s)
+  tab = open_at_full_size("The First Knot")
+  for tale in chapters {
+    turn_to(tab, tale.title)
+    for stage in tale.crossing.stages {
+      well = stage.well else continue
+      expect joined_to(tab, well) == [stage.path[stage.path.size - 1]]
+      expect (color(tab, well, 14, 4) == "#2fa9dd") == not tale.crossing.sand.covers(well)
+    }
+  }
+}
+
+// Each pair of squares that the painted road runs between, the northern or western one first.
+fn painted_road(tab: BrowserTab) -> List<(Square, Square)> {
+  var links = List<(Square, Square)>()
+  for square in squares {
+    if square.column < 7 and color(tab, square, 50, -9) == "#fff4da" {
+      links.push((square, square.downwind(:east, 1)))
+    }
+
+    if square.row < 6 and color(tab, square, -9, 42) == "#fff4da" {
+      links.push((square, square.downwind(:south, 1)))
+    }
+  }
+
+  links
+}
+
+fn flags(tab: BrowserTab) -> Set<Square> { squares_with(tab, "#4a56b8", 28, -30) }
+fn outlined(tab: BrowserTab) -> Set<Square> { squares_with(tab, "#8a93d6", 30, -40) }
+
+test "each chapter's road and camps are painted where the rules have them" {
+  set_time_limit(120s)
+  tab = open_at_full_size("The First Knot")
+  for tale in chapters {
+    turn_to(tab, tale.title)
+    (road, links) = (tale.crossing.road(), painted_road(tab))
+    expect links.size == road.size - 1
+    for i in 1..road.size {
+      expect links.has((road[i - 1], road[i])) or links.has((road[i], road[i - 1]))
+    }
+
+    expect flags(tab) == Set.of(tale.crossing.stages.filter_map(stage => stage.path.last()))
+  }
+}
+
+test "the outlined squares are always the stage that the caravan walks next" {
+  set_time_limit(120s)
+  tab = open_at_full_size("The Widow's Well")
+  for i, wind in ["north", "east", "north", "west"] {
+    expect outlined(tab) == Set.of(chapters[3].crossing.stages[i].path)
+    blow(tab, wind)
+  }
+
+  expect outlined(tab).size == 0 and flags(tab).size == 0
+}
