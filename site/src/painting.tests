@@ -1,6 +1,6 @@
 // What the canvas tells a player, read back from its pixels.
 import test_tabs { BrowserTab, TestColor, css, wait }
-import ./player { blow, choose, open_game }
+import ./player { blow, choose, open_game, supplies }
 import ./rules/chapters { chapters }
 import ./rules/grid { Square, Wind }
 
@@ -142,4 +142,97 @@ test "the outlined squares are always the stage that the caravan walks next" {
   }
 
   expect outlined(tab).size == 0 and flags(tab).size == 0
+}
+
+// An arrow's ink lets a little of the ground through. The route's blue has less red in it.
+fn is_inked(tab: BrowserTab, square: Square, wind: Wind, back: Int, aside: Int) -> Bool {
+  (dx, dy) = (aside * wind.dy.abs() - back * wind.dx, aside * wind.dx.abs() - back * wind.dy)
+  TestColor { r, g, b, .. } = pixel(tab, square, dx, dy)
+  80 <= r <= 120 and g <= 125 and b >= 145
+}
+
+// Reads a forecast's arrows: o for a tail, - for a shaft that enters a square, and X for a head.
+fn arrows(tab: BrowserTab, wind: Wind) -> Text {
+  marks = squares.map(square => {
+    if is_inked(tab, square, wind, 0, 2) { return "o" }
+    barbs = if wind.dx == 0 { 38 } else { 44 }
+    if [4, -5].all(aside => is_inked(tab, square, wind, barbs, aside)) { return "X" }
+    if [33, 37, 41].any(back => is_inked(tab, square, wind, back, 0)) { "-" } else { "." }
+  })
+
+  marks.chunks(8).map(row => row.join("")).join("\n")
+}
+
+// The dunes are those of The Widow's Well. A tail is hidden by a dune that lands on it.
+fn expected_arrows(wind: Wind) -> Text {
+  match wind {
+    :north => """
+      ...X..-.
+      ..X-X.o.
+      X.--oX..
+      -.-oXo..
+      o.o.o...
+      ........
+      ......X.
+      """
+    :east => """
+      ........
+      X.....o-
+      ....oX..
+      ...o-oX.
+      o-X-oX..
+      ........
+      ........
+      """
+    :south => """
+      ..X.....
+      ......o.
+      ....o.-.
+      ...oXoX.
+      o.o-oX..
+      -.--X...
+      X.-X....
+      """
+    :west => """
+      ........
+      ....X-o.
+      ...Xo...
+      X--oXo..
+      o-oXo.XX
+      ........
+      ........
+      """
+  }
+}
+
+test "a forecast's arrows lead from where each dune is to where it will land" {
+  set_time_limit(120s)
+  tab = open_at_full_size("The Widow's Well")
+  for wind in Wind.all {
+    tab.hover("Blow {wind.name}")
+    wait(500ms)
+    expect arrows(tab, wind) == expected_arrows(wind)
+  }
+}
+
+test "a well is foreseen in green and gives its water, unless the day's wind buries it" {
+  set_time_limit(120s)
+  (wind, tint, is_open) = each(("east", "#d3eec2", true), ("west", "#f7a9a0", false))
+  well = Square { column: 3, row: 3 }
+  tab = open_at_full_size("The Widow's Well")
+  blow(tab, "north")
+  tab.hover("Blow {wind}")
+  wait(500ms)
+  expect color(tab, well, 38, -32) == tint
+
+  // Drops leap in an arc to the camp, which is the next square to the east.
+  tab.click("Blow {wind}")
+  var seen = List<Text>()
+  for _frame in 0..14 {
+    wait(250ms)
+    seen.push(color(tab, well, 40, -52))
+  }
+
+  expect seen.has("#2fa9dd") == is_open
+  expect supplies(tab)[..2] == [if is_open { "3 of 3" } else { "1 of 3" }, "2 of 4"]
 }
