@@ -46,6 +46,23 @@ test "running dry ends the journey, and the last day can be taken back" {
   expect supplies(tab) == ["1 of 6", "0 of 3", "5 · par 3"]
 }
 
+test "an empty bag ends the journey, unless its last wind reached the town" {
+  set_time_limit(120s)
+  tab = open_game()
+  choose(tab, "The Miser's Bag")
+  blow(tab, "north north east east south south west west")
+  expect tab.texts(css(".ending h3")) == ["The bag is empty"]
+  tab.click("Take back a day")
+  expect tab.count(css(".ending")) == 0
+  expect tab.texts(css(".winds small")) == ["0 left", "0 left", "0 left", "1 left"]
+
+  blow(tab, "west")
+  tab.click("Tell it again")
+  expect supplies(tab) == ["3 of 3", "0 of 7", "0 · par 7"]
+  blow(tab, "north north east west south west east south")
+  expect tab.texts(css(".ending h3")) == ["The gates swing open"]
+}
+
 test "Undo takes back days, and takes back starting over" {
   tab = open_game()
   expect tab.is_disabled("Undo") and tab.is_disabled("Start over")
