@@ -236,3 +236,10 @@ test "a well is foreseen in green and gives its water, unless the day's wind bur
   expect seen.has("#2fa9dd") == is_open
   expect supplies(tab)[..2] == [if is_open { "3 of 3" } else { "1 of 3" }, "2 of 4"]
 }
+
+test "a caravan that's held up is shown the square that's to blame" {
+  tab = open_at_full_size("The First Knot")
+  tab.press("left")
+  wait(2s)
+  expect squares_with(tab, "#f7a9a0", -36, -30) == Set.of([Square { column: 3, row: 4 }])
+}

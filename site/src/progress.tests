@@ -95,6 +95,16 @@ test "a bookmark that makes no sense opens the first crossing" {
   expect tab.is_visible("The First Knot") and tab.is_disabled("Undo")
 }
 
+test "a bookmark can't spend winds that the bag lacks, and finishing it earns an honest score" {
+  tab = open_game()
+  winds = `["east","east","east","east","east"]`
+  tab.store(:local, "bookmark", "\{\"tale\":\{\"chapter\":1},\"winds\":{winds}}")
+  tab.reload()
+  expect supplies(tab) == ["3 of 6", "2 of 3", "3 · par 3"]
+  blow(tab, "north")
+  expect stars_by_crossing(tab) == "2 0 0 0 0 0 0 0 0 0 0 0"
+}
+
 test "the keys release no wind behind a dialog" {
   tab = open_game()
   tab.click("Crossings")

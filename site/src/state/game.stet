@@ -34,6 +34,13 @@ pub var advice: Advice? = none
 
 pub live can_undo = @history.can_undo()
 
+// A journey's result goes in the records under the open tale's name.
+tested claim @journey.crossing == @tale.crossing
+
+// Neither a hint nor a day's acting outlives the position that it was for.
+tested claim if @advice is some(given) { hoopoe.advise(@journey) == given }
+tested claim if @acting is some(playback) { @journey.days.last() == playback.day }
+
 task resume {
   bookmark = copy saved.bookmark
   open(book.find(bookmark.tale) else return)
