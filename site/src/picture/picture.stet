@@ -73,6 +73,10 @@ fn paint_wells(pen: Pen, crossing: Crossing, scene: Scene, seconds: F64) {
 
 // The sizes go on last, so that one can be read even where the caravan stands on its dune.
 fn paint_pieces(pen: Pen, scene: Scene) {
+  claim before dunes.paint_size(_, at, size) {
+    any dune in scene.dunes { identical(dune.at, at) and dune.size == size }
+  }
+
   below_horizon(pen, () => {
     for dune in scene.dunes { dunes.paint(pen, dune.at, dune.size) }
   })
