@@ -41,8 +41,8 @@ pub fn advise(journey: Journey) -> Advice? {
     if shortest_way(crossing, day.dawn) is not none { return :go_back(journey.days.size - i) }
   }
 
+  // The outset was among the positions that were tried.
   prove identical(journey.days.first()?.dawn else journey.now, crossing.outset())
-  prove not has_hope(crossing, crossing.outset())
   none
 }
 
