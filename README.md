@@ -21,22 +21,31 @@ These are proved, for every desert and every wind, short of an integer overflow.
 
 - **The total sand never changes,** in one wind or over a whole journey.
 - **A merged dune is the sum of its parts.** After a wind, each square holds exactly the sand that was blown to it.
-- **Size alone decides how far a dune travels:** three squares for a 1, two for a 2, and one for anything larger. It only stops short by catching up with a larger dune and becoming part of it, and that one goes its own full distance. No dune passes through another.
+- **Size alone decides how far a dune travels:** three squares for a 1, two for a 2, and one for anything larger, straight downwind and round the edges. It only stops short by catching up with a larger dune and becoming part of it, and that one goes its own full distance. No dune passes through another.
 - **The caravan refills just when it stops by a well that's uncovered** after that day's wind. On any other day it uses one waterskin.
 - The caravan walks one stage if none of it is under sand, and otherwise stays.
-- A wind can be released just when it's in the bag and the caravan is on the road with water left. Each one leaves the bag and counts in the score.
+- A wind can be released just when it's in the bag and the caravan is on the road with water left. Each one leaves the bag, adds just its own day to the journey, and leaves the crossing as it was.
+- A journey's days lead from the outset to the present by these rules, so the same winds on the same crossing always end in the same position.
 - A forecast is exactly the day that follows.
 - A way that the solver finds reaches the town, and none is shorter. If it finds none, there's none with the winds that are left.
-- Noting a result never loses a record, or makes one worse.
+- A hint gives the first wind and the length of a shortest way. If there's no way, it gives the fewest days to undo. On a crossing that can be made, there's a hint until the caravan arrives.
+- Only an arrival is noted as a record. Its crossing's record becomes the lesser of the old one and the winds used, and no other crossing's record is changed or invented. No two crossings share a record, and nor do two dates' Mirages.
+- Par earns three stars, one wind more earns two, and any more earns one.
+- A Mirage can be crossed in its par, which is a wind for each stage, and in no fewer. It has also passed the search's check for haste. That the check is right is only tested, and the search isn't proved to end.
+
+The proofs stop short of the page, with one exception: the numeral that's handed to the brush for a dune is the size of the scene's dune in that place. Building the scene, and what the brush then paints, are only tested.
 
 These are only tested.
 
-- Which square lies downwind of which, including round the edges. The proofs take that as given.
-- Every chapter, and every Mirage of 2027, is well laid out and has the solver's answer as its par. The search for a Mirage isn't proved to end.
-- Turning the solver's answers into hints, and scores into stars.
-- The page: its words and figures, where the canvas shows the dunes, the wells and the caravan, gestures, keys, Undo and saving.
+- Every chapter, every Mirage of 2027 and those of some random dates are well laid out, and have the solver's answer as their par.
+- **A Mirage takes thought.** None of those Mirages is crossed by a hasty guide, who each day takes the wind that leaves the most water, then the one that gets farthest, and then the first clockwise from north. A guide who breaks those ties another way may be lucky (see below).
+- **A date's Mirage stays the same,** since its saved winds and record depend on that. All of 2027's are pinned, and no other year's.
+- What the canvas shows, read from its pixels: every chapter's road, camps and wells, and which camp each well is joined to. In a few chapters, the dunes and their numerals, the caravan, the next stage, and a forecast's arrows and marks.
+- The page's words and figures, its three endings, gestures, keys and Undo.
+- Saving and resuming, in one tab or two, and that what players have already saved is still understood.
+- After every event in the page tests: the journey is on the open tale's crossing, and any hint or day that's being acted out is up to date.
 
-The numerals on the dunes and the scenery were checked by eye. Nobody has listened to the sound, and the tests only show that it raises no error.
+The scenery was checked by eye. Nobody has listened to the sound, and the tests only show that it raises no error. No rule above relies on a check at run time, though a number's range or an index is guarded there where the compiler can't prove it safe.
 
 ## Where the brief was silent
 
@@ -46,6 +55,7 @@ The numerals on the dunes and the scenery were checked by eye. Nobody has listen
 - A caravan that's held up by an uncovered well refills again. A dune that lands on the caravan does no harm.
 - Arriving on the last of the water, or on the last wind, counts.
 - Tabs share their records, and a reload resumes the journey that was last played in any of them.
+- Open question: should a Mirage defeat every hasty guide? One who breaks ties at random crosses 2027's about one time in ten, and has some chance on 195 of them. A stricter check would change deserts that players have saved, so it could only apply from a future date.
 
 ## The code
 
