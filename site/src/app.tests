@@ -149,6 +149,13 @@ test "on a phone, the desert and all four winds are in sight together" {
   expect tab.bounding_boxes(css(".winds button")).count(box => box.y + box.height <= 667.0) == 4
 }
 
+test "on a phone that's held sideways, the desert and all four winds are in sight together" {
+  tab = open_game()
+  tab.resize(667, 375)
+  boxes = tab.bounding_boxes(css("canvas, .winds button"))
+  expect boxes.count(box => box.y + box.height <= 375.0) == 5
+}
+
 test "random clicks and reloads break nothing" {
   set_time_limit(180s)
   tab = open_game()
