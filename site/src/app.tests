@@ -156,6 +156,25 @@ test "on a phone that's held sideways, the desert and all four winds are in sigh
   expect boxes.count(box => box.y + box.height <= 375.0) == 5
 }
 
+// A swipe on the desert releases a wind and the arrow keys do too, so neither can scroll to it.
+test "in a window of any shape, the whole desert is in sight at a good size" {
+  set_time_limit(120s)
+  tab = open_game()
+
+  // This one's story is the longest, so it leaves the least room.
+  choose(tab, "What the Sand Swallows")
+  for width in [320, 375, 480, 568, 667, 768, 844, 932, 1280, 1920] {
+    for height in [320, 375, 430, 520, 600, 667, 800, 1200] {
+      tab.resize(width, height)
+      desert = tab.bounding_box(css("canvas"))
+      expect desert.y >= 0.0 and desert.y + desert.height <= F64(height)
+      expect desert.width >= 0.4 * F64(min(width, height))
+      expect not tab.overflows_horizontally(css("html"))
+      expect not tab.bounding_boxes(css("button, hgroup")).any(box => box.overlaps(desert))
+    }
+  }
+}
+
 test "random clicks and reloads break nothing" {
   set_time_limit(180s)
   tab = open_game()
