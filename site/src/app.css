@@ -1,6 +1,6 @@
 /* The picture is as large as the window's height allows, with the controls beside it. */
 .page {
-  --picture: max(30rem, (100dvh - 6.2rem) * 800 / 760);
+  --picture: calc((100dvh - 6.2rem) * 800 / 760);
   max-width: calc(var(--picture) + 26rem);
   margin-inline: auto;
   padding: 0 1rem 1rem;
@@ -39,6 +39,7 @@ p { margin: 0; line-height: 1.3; }
   grid-area: picture;
   align-self: start;
   position: relative;
+  container-type: inline-size;
   padding: 5px;
   border: 1px solid var(--gold);
   border-radius: 14px;
@@ -52,14 +53,27 @@ p { margin: 0; line-height: 1.3; }
   gap: 0.8rem;
 }
 
-@media (max-width: 52rem) {
-  .page { max-width: 38rem; padding-inline: 0.5rem; font-size: 0.95rem; }
+/* In a small window the picture goes between the title and the controls, and still has to fit. */
+@media (max-width: 52rem), (max-height: 32rem) {
+  .page {
+    --picture: calc((100dvh - 8.5rem) * 800 / 760);
+    max-width: 38rem;
+    padding-inline: 0.5rem;
+    font-size: 0.95rem;
+  }
+
   header button { padding-inline: 0.6rem; }
   header { height: 2.8rem; }
   h1 { font-size: 1.05rem; }
   h2 { font-size: 1.25rem; }
   .story { margin: 0; font-size: 0.85rem; }
   main { grid-template: "title" "picture" "controls" / minmax(0, 1fr); gap: 0.5rem; }
-  .frame { padding: 2px; border-radius: 11px; }
+  .frame { width: min(100%, var(--picture)); margin-inline: auto; padding: 2px; border-radius: 11px; }
   .controls { gap: 0.6rem; }
+
+  /* On a phone that's held sideways, they go beside it again. */
+  @media (min-width: 35rem) and (orientation: landscape) {
+    .page { --picture: calc((100dvh - 3.3rem) * 800 / 760); max-width: calc(var(--picture) + 26rem); }
+    main { grid-template: "picture title" auto "picture controls" 1fr / minmax(0, var(--picture)) minmax(19rem, 1fr); }
+  }
 }

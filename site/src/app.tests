@@ -163,6 +163,7 @@ test "in a window of any shape, the whole desert is in sight at a good size" {
 
   // This one's story is the longest, so it leaves the least room.
   choose(tab, "What the Sand Swallows")
+  tab.hover(css("h1"))
   for width in [320, 375, 480, 568, 667, 768, 844, 932, 1280, 1920] {
     for height in [320, 375, 430, 520, 600, 667, 800, 1200] {
       tab.resize(width, height)
@@ -172,6 +173,17 @@ test "in a window of any shape, the whole desert is in sight at a good size" {
       expect not tab.overflows_horizontally(css("html"))
       expect not tab.bounding_boxes(css("button, hgroup")).any(box => box.overlaps(desert))
     }
+  }
+}
+
+test "an ending is in sight even in the smallest windows" {
+  tab = open_game()
+  blow(tab, each("north south east", "east west east west east west"))
+  tab.hover(css("h1"))
+  for width in [320, 568, 667, 844] {
+    tab.resize(width, 320)
+    card = tab.bounding_box(css(".ending"))
+    expect card.y >= 0.0 and card.y + card.height <= 320.0
   }
 }
 
