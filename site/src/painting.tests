@@ -1,6 +1,6 @@
 // What the canvas tells a player, read back from its pixels.
 import test_tabs { BrowserTab, TestColor, css, wait }
-import ./player { blow, choose, open_game, supplies }
+import ./player { blow, choose, open_game, painted_row, supplies }
 import ./rules/chapters { chapters }
 import ./rules/grid { Square, Wind }
 
@@ -242,4 +242,14 @@ test "a caravan that's held up is shown the square that's to blame" {
   tab.press("left")
   wait(2s)
   expect squares_with(tab, "#f7a9a0", -36, -30) == Set.of([Square { column: 3, row: 4 }])
+}
+
+// That's as wide as a canvas is before it's given a size.
+test "a picture that opens 300 pixels wide has its southern half" {
+  tab = open_game()
+  tab.resize(322, 600)
+  tab.reload()
+  wait(500ms)
+  expect tab.bounding_box(css("canvas")).width == 300.0
+  expect painted_row(tab, 4) == "..GGG..."
 }
