@@ -253,3 +253,21 @@ test "a picture that opens 300 pixels wide has its southern half" {
   expect tab.bounding_box(css("canvas")).width == 300.0
   expect painted_row(tab, 4) == "..GGG..."
 }
+
+test "the whole desert is painted, whatever size the page opens at or is changed to" {
+  set_time_limit(120s)
+  var screens = List.filled_by(16, i => (320 + i, 1.0))
+  screens.extend([(422, 0.75), (360, 3.0), (412, 2.625), (1280, 1.25), (1920, 3.0)])
+  tab = open_game()
+  for (width, pixel_ratio) in screens {
+    tab.resize(width, 800, pixel_ratio: pixel_ratio)
+    expect_whole_desert(tab)
+    tab.reload()
+    expect_whole_desert(tab)
+  }
+}
+
+fn expect_whole_desert(tab: BrowserTab) {
+  wait(500ms)
+  expect [1, 4].map(row => painted_row(tab, row)) == ["...G....", "..GGG..."]
+}
