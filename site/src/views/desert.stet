@@ -10,9 +10,9 @@ import ../state/game
 fn fit(canvas: HTMLCanvasElement) {
   pixels = F64(canvas.client_width) * window.device_pixel_ratio
   width = pixels.to_int_clamped(200, 2000)
-  if canvas.width == width { return }
-  canvas.width = width
-  canvas.height = (F64(width) * layout.height / layout.width).to_int_clamped()
+  height = (F64(width) * layout.height / layout.width).to_int_clamped()
+  if canvas.width != width { canvas.width = width }
+  if canvas.height != height { canvas.height = height }
 }
 
 fn keep_painted(canvas: HTMLCanvasElement) {
