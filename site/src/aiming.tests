@@ -67,6 +67,18 @@ test "a drag that the browser takes over releases nothing" {
   expect prediction(tab) == "" and tab.is_disabled("Undo")
 }
 
+test "a drag doesn't release its wind while a hint's wind is foreseen" {
+  tab = open_game()
+  tab.point_at(css("canvas"), 300, 300)
+  tab.pointer_down()
+  tab.point_at(css("canvas"), 400, 300)
+  expect prediction(tab) == "Sand will block the way."
+  tab.press("h")
+  expect prediction(tab) == "The way will be clear."
+  tab.pointer_up()
+  expect supplies(tab) == ["6 of 6", "0 of 3", "0 · par 3"]
+}
+
 test "the keys foresee, blow and go back, and a held key blows only once" {
   tab = open_game()
   tab.press("shift+up")
