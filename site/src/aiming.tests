@@ -1,6 +1,7 @@
 // Choosing a wind by pointer, finger and keyboard.
 import test_tabs { BrowserTab, css, wait }
 import ./player { choose, color_in, narration, open_game, painted_row, supplies }
+import ./views/commands { commands }
 
 with test_tabs
 
@@ -77,6 +78,31 @@ test "a drag doesn't release its wind while a hint's wind is foreseen" {
   expect prediction(tab) == "The way will be clear."
   tab.pointer_up()
   expect supplies(tab) == ["6 of 6", "0 of 3", "0 · par 3"]
+}
+
+test "whatever key is pressed during a drag, letting go releases its wind just if that's aimed" {
+  set_time_limit(120s)
+  tab = open_game()
+  for key in commands.map(command => command.keys) + ["tab", "shift+tab"] {
+    for moves_again in [false, true] {
+      tab.press("r")
+      tab.click("Blow west")
+      tab.point_at(css("canvas"), 300, 300)
+      tab.pointer_down()
+      tab.point_at(css("canvas"), 400, 300)
+      tab.press(key)
+      if moves_again { tab.point_at(css("canvas"), 410, 300) }
+      var expected = winds_left(tab)
+      if tab.texts(css(".aimed strong")) == ["east"] { expected[1] -= 1 }
+      tab.pointer_up()
+      expect winds_left(tab) == expected
+    }
+  }
+}
+
+// Clockwise from north.
+fn winds_left(tab: BrowserTab) -> List<Int> {
+  tab.texts(css(".winds small")).filter_map(text => text.cut(' ').0.to_int())
 }
 
 test "the keys foresee, blow and go back, and a held key blows only once" {
