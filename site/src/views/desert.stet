@@ -57,10 +57,12 @@ fn drag(event: PointerEvent) {
   if grip_of(event) is some(held) { game.aim(held.wind_toward(event.x, event.y)) }
 }
 
+// A key may have changed the aim since the pointer last moved, and then nothing is released.
 fn let_go(event: PointerEvent) {
   held = grip_of(event) else return
+  aimed = copy game.aimed
   cancel_aim()
-  if held.wind_toward(event.x, event.y) is some(wind) { game.release(wind) }
+  if held.wind_toward(event.x, event.y) is some(wind) and wind == aimed { game.release(wind) }
 }
 
 pub fn cancel_aim() {
