@@ -76,6 +76,7 @@ pub fn Journey.forecast(self, wind: Wind) -> Day? {
 // Returns none, and changes nothing, if the journey is over or the bag has no such wind.
 pub fn Journey.release(edit self, wind: Wind) -> Day? {
   claim (result is none) == not (old self).allows(wind)
+  claim (result is none) == not @crossing.allows(old @now, wind)
 
   // The forecast always comes true.
   claim result == (old self).forecast(wind)

@@ -13,6 +13,11 @@ pub fn Records.note(edit self, tale: TaleId, journey: Journey) {
   proved require journey.fate() == :arrived
   claim @best(tale) == min(journey.days.size, (old self).best(tale) else journey.days.size)
 
+  // What's saved is a score that was really made, now or before.
+  claim @fewest_winds.get(tale.key()) is some(score)
+    and (score == journey.days.size or (old @fewest_winds).get(tale.key()) == score)
+    and @best(tale) == score
+
   // Playing again never loses a record, or makes one worse.
   claim every other, best in old @fewest_winds {
     @fewest_winds.get(other) is some(kept) and kept <= best
