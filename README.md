@@ -26,10 +26,10 @@ These are proved, for every desert and every wind, short of an integer overflow.
 - The caravan walks one stage if none of it is under sand, and otherwise stays.
 - A wind can be released just when it's in the bag and the caravan is on the road with water left. Each one leaves the bag, adds just its own day to the journey, and leaves the crossing as it was.
 - A journey's days lead from the outset to the present by these rules, so the same winds on the same crossing always end in the same position.
-- A forecast is exactly the day that follows.
+- A wind's forecast is exactly the day that it brings.
 - A way that the solver finds reaches the town, and none is shorter. If it finds none, there's none with the winds that are left.
 - A hint gives the first wind and the length of a shortest way. If there's no way, it gives the fewest days to undo. On a crossing that can be made, there's a hint until the caravan arrives.
-- Only an arrival is noted as a record. Its crossing's record becomes the lesser of the old one and the winds used, and no other crossing's record is changed or invented. No two crossings share a record, and nor do two dates' Mirages.
+- Only an arrival is noted as a record. Its crossing's record becomes the lesser of the old one and the winds used, and no other crossing's record is changed or invented. No two crossings share a record, and nor do two dates' Mirages. That the page names the crossing that was really played is only tested.
 - Par earns three stars, one wind more earns two, and any more earns one.
 - A Mirage can be crossed in its par, which is a wind for each stage, and in no fewer. It has also passed the search's check for haste. That the check is right is only tested, and the search isn't proved to end.
 
@@ -41,7 +41,9 @@ These are only tested.
 - **A Mirage takes thought.** None of those Mirages is crossed by a hasty guide, who each day takes the wind that leaves the most water, then the one that gets farthest, and then the first clockwise from north. A guide who breaks those ties another way may be lucky (see below).
 - **A date's Mirage stays the same,** since its saved winds and record depend on that. All of 2027's are pinned, and no other year's.
 - What the canvas shows, read from its pixels: every chapter's road, camps and wells, and which camp each well is joined to. In a few chapters, the dunes and their numerals, the caravan, the next stage, and a forecast's arrows and marks.
+- In windows from 320 by 320 up, the whole desert is painted, and is in sight without scrolling.
 - The page's words and figures, its three endings, gestures, keys and Undo.
+- Letting go of a drag releases its wind only if that's still the one that's aimed. So after a key such as H or Z, it releases nothing unless the pointer has moved again.
 - Saving and resuming, in one tab or two, and that what players have already saved is still understood.
 - After every event in the page tests: the journey is on the open tale's crossing, and any hint or day that's being acted out is up to date.
 
@@ -55,7 +57,13 @@ The scenery was checked by eye. Nobody has listened to the sound, and the tests 
 - A caravan that's held up by an uncovered well refills again. A dune that lands on the caravan does no harm.
 - Arriving on the last of the water, or on the last wind, counts.
 - Tabs share their records, and a reload resumes the journey that was last played in any of them.
-- Open question: should a Mirage defeat every hasty guide? One who breaks ties at random crosses 2027's about one time in ten, and has some chance on 195 of them. A stricter check would change deserts that players have saved, so it could only apply from a future date.
+
+## Questions for the owner
+
+- **Should each crossing keep its own unfinished journey?** Only one is kept. Choosing another crossing, even in a second tab, discards it with no warning and no Undo, and an earlier date's Mirage can't then be opened again. Stars aren't affected. Likewise, Start over can't be undone after a reload. The alternatives are to keep a journey for each crossing, or to ask first.
+- **Should a Mirage defeat every hasty guide?** One who breaks ties at random crosses 2027's about one time in ten. They have some chance on 195 of them, and an even chance or better on 11, such as January 9 (79%). A stricter check would change deserts that players have saved, so it could only apply from a future date.
+- **Does a dune that catches up keep to "size alone decides how far it travels"?** A 1 that's just behind a 3 or more joins it after two squares, and not three. The alternative is to let it jump over, and merge only dunes that land together, which would change the puzzles.
+- **Should the game be playable without sight?** A screen reader is told the forecasts and the days, but not where the dunes are. That would take a description of each row.
 
 ## The code
 
