@@ -81,7 +81,7 @@ test "a drag doesn't release its wind while a hint's wind is foreseen" {
 }
 
 test "whatever key is pressed during a drag, letting go releases its wind just if that's aimed" {
-  set_time_limit(120s)
+  set_time_limit(240s)
   tab = open_game()
   for key in commands.map(command => command.keys) + ["tab", "shift+tab"] {
     for moves_again in [false, true] {

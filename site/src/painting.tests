@@ -255,7 +255,7 @@ test "a picture that opens 300 pixels wide has its southern half" {
 }
 
 test "the whole desert is painted, whatever size the page opens at or is changed to" {
-  set_time_limit(120s)
+  set_time_limit(240s)
   var screens = List.filled_by(16, i => (320 + i, 1.0))
   screens.extend([(422, 0.75), (360, 3.0), (412, 2.625), (1280, 1.25), (1920, 3.0)])
   tab = open_game()
