@@ -56,14 +56,20 @@ The scenery was checked by eye. Nobody has listened to the sound, and the tests 
 - A well stands beside a camp. On the road itself, any well that could be reached would be uncovered already.
 - A caravan that's held up by an uncovered well refills again. A dune that lands on the caravan does no harm.
 - Arriving on the last of the water, or on the last wind, counts.
+- A dune that catches a larger one joins it and stops with it. So a 1 that's just behind a 3 or more goes two squares, and not three.
+- A date's Mirage never changes, so its check for haste doesn't either. A lucky guess can cross one.
+
+## What's kept
+
 - Tabs share their records, and a reload resumes the journey that was last played in any of them.
+- Start over can be undone, but not after a reload, or after leaving the crossing.
 
-## Questions for the owner
+## Reading the desert
 
-- **Should each crossing keep its own unfinished journey?** Only one is kept. Choosing another crossing, even in a second tab, discards it with no warning and no Undo, and an earlier date's Mirage can't then be opened again. Stars aren't affected. Likewise, Start over can't be undone after a reload. The alternatives are to keep a journey for each crossing, or to ask first.
-- **Should a Mirage defeat every hasty guide?** One who breaks ties at random crosses 2027's about one time in ten. They have some chance on 195 of them, and an even chance or better on 11, such as January 9 (79%). A stricter check would change deserts that players have saved, so it could only apply from a future date.
-- **Does a dune that catches up keep to "size alone decides how far it travels"?** A 1 that's just behind a 3 or more joins it after two squares, and not three. The alternative is to let it jump over, and merge only dunes that land together, which would change the puzzles.
-- **Should the game be playable without sight?** A screen reader is told the forecasts and the days, but not where the dunes are. That would take a description of each row.
+- **Without sight.** A screen reader can read the journey's present position in words: the caravan's square, the squares of each stage still to walk, each well's square and camp and whether it's buried, and each dune's size and square. Columns count 1 to 8 from the west, and rows 1 to 7 from the north. It isn't announced with each wind.
+- **On a small phone.** The whole desert, the water, the winds and Undo are in sight together from 360 by 560 up, and sideways from 667 by 375 up. In a small window the story and the lesson go below them.
+- **After a loss,** its card hides no square.
+- **In a forecast,** each dune has its own arrow, a merge shows its sum, such as 1+3, and a well that will be open has nothing over its water.
 
 ## The code
 
