@@ -12,6 +12,13 @@ fn stars_by_crossing(tab: BrowserTab) -> Text {
   stars.join(" ")
 }
 
+fn total(tab: BrowserTab) -> Text {
+  tab.click("Crossings")
+  said = tab.texts(css("#total")).join("")
+  tab.click("Close")
+  said
+}
+
 test "arriving leads on to the next crossing, which starts afresh" {
   tab = open_game()
   blow(tab, "north south east")
@@ -151,4 +158,15 @@ test "the sound can be turned off in the middle of a day, and stays off" {
   tab.click("Blow south")
   expect tab.is_visible("Unmute") and supplies(tab) == ["4 of 6", "2 of 3", "2 · par 3"]
   expect tab.browser_messages() == []
+}
+
+test "one damaged record hides no other's stars, then or after the next save" {
+  tab = open_game()
+  tab.store(:local, "records", `{"fewest_winds":{"chapter 1":3,"chapter 2":-4}}`)
+  tab.reload()
+  expect total(tab) == "You have 3 of 36 stars."
+  choose(tab, "Hare and Tortoise")
+  blow(tab, "east south west west")
+  tab.reload()
+  expect total(tab) == "You have 6 of 36 stars."
 }
