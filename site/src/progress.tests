@@ -170,3 +170,18 @@ test "one damaged record hides no other's stars, then or after the next save" {
   tab.reload()
   expect total(tab) == "You have 6 of 36 stars."
 }
+
+test "whichever record is damaged, and however, it costs only itself" {
+  set_time_limit(180s)
+  tab = open_game()
+  for damage in `-1 2.5 99999999999999999999 "3" null true [3,4] {} {"a":[]} NaN 3x " ,`.words() {
+    for damaged in 0..3 {
+      var scores: List<Text> = ["3", "5", "9"], stars = ["3", "2", "1"]
+      scores[damaged] = damage
+      stars[damaged] = "0"
+      records = List.filled_by(3, i => "\"chapter {i + 1}\":{scores[i]}").join(",")
+      tab.store(:local, "records", "\{\"fewest_winds\":\{{records}}}")
+      expect stars_by_crossing(tab) == "{stars.join(" ")} 0 0 0 0 0 0 0 0 0"
+    }
+  }
+}
