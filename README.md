@@ -62,6 +62,7 @@ The scenery was checked by eye. Nobody has listened to the sound, and the tests 
 ## What's kept
 
 - Tabs share their records, and a reload resumes the journey that was last played in any of them.
+- A record that can't be read costs only itself.
 - Start over can be undone, but not after a reload, or after leaving the crossing.
 
 ## Reading the desert

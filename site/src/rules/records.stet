@@ -6,6 +6,22 @@ import ./tale { TaleId }
 pub data Records { fewest_winds: Map<Text, Size> = Map() }
 pub Records is Json
 
+// A record that can't be read costs only itself.
+pub fn Records.read(text: Str) -> Records? { json.try_decode<Records>(text) else salvage(text) }
+
+// The damage may have left the text no longer JSON, so it's cut at the marks that no record has in
+// it, and each piece is read alone. The last piece is left out, since it may have been cut short.
+fn salvage(text: Str) -> Records? {
+  pieces = text.replace("\{", ",").replace("}", ",").split(',').list()
+  var records = Records {}
+  for piece in pieces[..pieces.size - 1] {
+    sound = json.try_decode<Map<Text, Size>>("\{{piece}}") else continue
+    for key, winds in sound { records.fewest_winds[key] = winds }
+  }
+
+  if records.fewest_winds.is_empty() { none } else { records }
+}
+
 pub fn Records.best(self, tale: TaleId) -> Size? { @fewest_winds.get(tale.key()) }
 
 pub fn Records.note(edit self, tale: TaleId, journey: Journey) {

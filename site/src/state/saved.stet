@@ -12,7 +12,7 @@ pub data Bookmark { tale: TaleId = :chapter(1), winds: List<Wind> = [] }
 pub Bookmark is Json
 
 live bookmark_slot = storage.slot("bookmark", Bookmark {})
-live records = storage.slot("records", Records {})
+live records = storage.slot("records", Records {}, from_text: Records.read)
 
 pub live bookmark = @bookmark_slot.value
 
