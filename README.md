@@ -2,7 +2,7 @@
 
 A puzzle on a canvas. You guide a caravan, and carry a bag of winds. Each day you release one, and every dune in the desert moves. If that leaves the next stage of the road clear, the caravan walks it. Reach the town before the water runs out, with as few winds as you can.
 
-There are twelve crossings, and a new one, the Mirage, for each date. The browser keeps your stars and the journey that you're on.
+There are twelve crossings, and a new one, the Mirage, for each date. The browser keeps your stars, and your unfinished journey on each of them.
 
 - **Release a wind** with its button, an arrow key, or a drag across the desert.
 - **Foresee it** first by pointing at its button, with Shift and an arrow, or by holding the drag.
@@ -61,8 +61,11 @@ The scenery was checked by eye. Nobody has listened to the sound, and the tests 
 
 ## What's kept
 
-- Tabs share their records, and a reload resumes the journey that was last played in any of them.
-- A record that can't be read costs only itself.
+- Each chapter, and each date's Mirage, keeps its own unfinished journey. Opening a crossing resumes it, and Undo steps back through its days. A lost journey counts as unfinished. A crossing that was left after arriving starts afresh.
+- Tabs share their records and journeys. Play in one never disturbs another crossing's. If two play the same crossing, the later move is kept, and the other tab catches up when that crossing is chosen from the list.
+- A reload opens the crossing that was last played or chosen in any tab, as it was left, even if the caravan had arrived.
+- A record or a journey that can't be read costs only itself.
+- A journey that the browser won't save still lasts until the page is closed or reloaded.
 - Start over can be undone, but not after a reload, or after leaving the crossing.
 
 ## Reading the desert

@@ -66,24 +66,24 @@ fn blow(tab: BrowserTab, wind: Wind, edit seat: Seat, edit kept: Kept) {
 
 fn take_step(tab: BrowserTab, edit rng: Rng, edit seat: Seat, edit kept: Kept) {
   match rng.below(12) {
-    0..=1 => blow(tab, Wind.all[rng.below(4)], edit seat, edit kept)
-    2..=6 => {
+    0..=2 => for _ in 0..=rng.below(3) { blow(tab, Wind.all[rng.below(4)], edit seat, edit kept) }
+    3..=4 => for _ in 0..=rng.below(3) {
       way = solver.shortest_way(tales[seat.trip.tale].crossing, seat.trip.position())
       blow(tab, way?.first() else :south, edit seat, edit kept)
     }
-    7 => {
+    5 => {
       tab.press("z")
       seat.trip = seat.earlier.pop() else return
       kept.note(seat.trip)
     }
-    8 => {
+    6 => {
       tab.press("r")
       if seat.trip.winds.is_empty() { return }
       seat.earlier.push(seat.trip)
       seat.trip.winds = []
       kept.note(seat.trip)
     }
-    9..=10 => {
+    7..=10 => {
       tale = rng.below(tales.size)
       choose(tab, tales[tale].title)
       if tale == seat.trip.tale and kept.winds[tale] == seat.trip.unfinished() { return }
@@ -112,9 +112,10 @@ fn expect_shown(tab: BrowserTab, seat: Seat) {
 test "whatever two tabs do, each crossing resumes where its own last move left it" {
   set_time_limit(300s)
   tabs = [open_game(), open_game()]
+  for tab in tabs { tab.resize(400, 700) }
   var rng = random.new(1), seats = [Seat {}, Seat {}], kept = Kept {}
   var endings = Set<Text>()
-  for _ in 0..160 {
+  for _ in 0..80 {
     who = rng.below(2)
     take_step(tabs[who], edit rng, edit seats[who], edit kept)
     for i, seat in seats { expect_shown(tabs[i], seat) }

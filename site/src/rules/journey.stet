@@ -63,6 +63,19 @@ pub fn Journey.new(crossing: Crossing) -> Journey {
 pub fn Journey.fate(self) -> Fate { @crossing.fate(@now) }
 pub fn Journey.allows(self, wind: Wind) -> Bool { @crossing.allows(@now, wind) }
 
+pub fn Journey.winds(self) -> List<Wind> { @days.map(day => day.wind) }
+
+// A lost journey counts as unfinished, and one that has arrived starts afresh.
+pub fn Journey.winds_to_resume(self) -> List<Wind> {
+  claim if @now.stages_done < @crossing.stages.size {
+    result == @days.map(day => day.wind)
+  } else {
+    result.is_empty()
+  }
+
+  if @fate() == :arrived { [] } else { @winds() }
+}
+
 // The day that a wind would bring.
 pub fn Journey.forecast(self, wind: Wind) -> Day? {
   claim if result is some(day) {

@@ -43,19 +43,31 @@ tested claim if @acting is some(playback) { @journey.days.last() == playback.day
 
 task resume {
   bookmark = copy saved.bookmark
-  open(book.find(bookmark.tale) else return)
-  for wind in bookmark.winds { _ = advance(wind) }
+  found = book.find(bookmark.tale)
+  if found is some(marked) and not bookmark.winds.is_empty() {
+    open(marked, bookmark.winds)
+
+    // An earlier version of the page kept a journey in the bookmark alone.
+    saved.shelve(@tale.id, @journey)
+  } else {
+    first = found else chapters[0]
+    open(first, saved.winds_on(first.id))
+  }
 }
 
+// Choosing the crossing that's open changes nothing, unless another tab has played it since.
 pub fn begin(chosen: Tale) {
-  open(chosen)
+  winds = saved.winds_on(chosen.id)
+  if chosen.id == @tale.id and winds == @journey.winds_to_resume() { return }
+  open(chosen, winds)
   settle()
 }
 
-fn open(chosen: Tale) {
+fn open(chosen: Tale, winds: [Wind]) {
   @tale = chosen
   @journey = Journey(chosen.crossing)
   @history.clear()
+  for wind in winds { _ = advance(wind) }
 }
 
 fn advance(wind: Wind) -> Day? {

@@ -4,13 +4,14 @@ import storage
 import ../rules/grid { Wind }
 import ../rules/journey { Journey }
 import ../rules/records { Records }
-import ../rules/tale { TaleId }
+import ../rules/tale { TaleId, keys_differ }
 
 // A journey is kept as its winds, and played again on the next visit. So no saved text, whoever
 // wrote it, can lead to a position that the rules don't.
 pub data Bookmark { tale: TaleId = :chapter(1), winds: List<Wind> = [] }
 pub Bookmark is Json
 
+// The journey that was last played or chosen, in any tab, even if it has arrived.
 live bookmark_slot = storage.slot("bookmark", Bookmark {})
 live records = storage.slot("records", Records {}, from_text: Records.read)
 
@@ -18,8 +19,49 @@ pub live bookmark = @bookmark_slot.value
 
 pub fn fewest_winds(tale: TaleId) -> Size? { @records.value.best(tale) }
 
+// Each unfinished journey is saved apart from the others, so that neither another tab's save nor
+// damage to one of them can reach the rest.
+const journey_prefix = "journey "
+
+fn journey_key(tale: TaleId) -> Text { journey_prefix + tale.key() }
+
+pub proof fn journey_keys_differ(a: TaleId, b: TaleId) {
+  require a != b
+  claim journey_key(a) != journey_key(b)
+
+  keys_differ(a, b)
+}
+
+// What the browser wouldn't save still lasts until the page is closed.
+var unsaved = Map<TaleId, List<Wind>>()
+
+fn read_journey(key: Str) -> Bookmark? {
+  claim if result is some(found) { journey_key(found.tale) == key }
+
+  found = try json.try_decode<Bookmark>(try Storage.get(:local, key))
+  if journey_key(found.tale) == key { found } else { none }
+}
+
+// The winds of a crossing's unfinished journey, whichever tab played them.
+pub fn winds_on(tale: TaleId) -> List<Wind> {
+  @unsaved.get(tale) else read_journey(journey_key(tale))?.winds else []
+}
+
+pub fn shelve(tale: TaleId, journey: Journey) {
+  // No other crossing's journey is written, and no record.
+  claim before Storage.set(_, key, _) { key == journey_key(tale) }
+
+  winds = journey.winds_to_resume()
+  text = if winds.is_empty() { none } else { json.encode(Bookmark { tale, winds }) }
+  if Storage.set(:local, journey_key(tale), text) {
+    _ = @unsaved.swap_remove(tale)
+  } else {
+    @unsaved[tale] = winds
+  }
+}
+
 pub fn keep(tale: TaleId, journey: Journey) {
-  winds = journey.days.map(day => day.wind)
   if journey.fate() == :arrived { @records.change(it => it.note(tale, journey)) }
-  @bookmark_slot.set(Bookmark { tale, winds })
+  shelve(tale, journey)
+  @bookmark_slot.set(Bookmark { tale, winds: journey.winds() })
 }

@@ -35,7 +35,7 @@ view Choice(tale: Tale, caption: Str, on.choose) {
   live is_open = tale.id == game.tale.id
 
   fn choose() {
-    if not @is_open { game.begin(tale) }
+    game.begin(tale)
     on.choose()
   }
 
