@@ -62,10 +62,11 @@ The scenery was checked by eye. Nobody has listened to the sound, and the tests 
 ## What's kept
 
 - Each chapter, and each date's Mirage, keeps its own unfinished journey. Opening a crossing resumes it, and Undo steps back through its days. A lost journey counts as unfinished. A crossing that was left after arriving starts afresh.
+- The list shows the winds used on each unfinished journey. Under today's Mirage it offers any other date's, newest first, while that has an unfinished journey of a day or more, or is the open one. That includes a later date's, as after a change of time zone.
 - Tabs share their records and journeys. Play in one never disturbs another crossing's. If two play the same crossing, the later move is kept, and the other tab catches up when that crossing is chosen from the list.
 - A reload opens the crossing that was last played or chosen in any tab, as it was left, even if the caravan had arrived.
 - A record or a journey that can't be read costs only itself.
-- A journey that the browser won't save still lasts until the page is closed or reloaded.
+- A journey that the browser won't save still lasts until the page is closed or reloaded, and the list says so.
 - Start over can be undone, but not after a reload, or after leaving the crossing.
 
 ## Reading the desert

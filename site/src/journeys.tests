@@ -1,8 +1,16 @@
 // Each crossing keeps its own unfinished journey.
-import test_tabs { css }
+import test_tabs { BrowserTab, css }
+import time { Date }
 import ./player { blow, choose, open_game, supplies }
 
 with test_tabs
+
+// The caption and the winds used of each journey in the open list.
+fn listed(tab: BrowserTab) -> List<Text> {
+  tab.texts(css("dialog button:has(.used) :is(small, .used)")).chunks(2).map(it => it.join(": "))
+}
+
+fn mirages(tab: BrowserTab) -> List<Text> { tab.texts(css("dialog :is(p + button, ul) small")) }
 
 test "a journey outlasts a look at another crossing and a reload, and Undo steps back through it" {
   set_time_limit(120s)
@@ -13,7 +21,9 @@ test "a journey outlasts a look at another crossing and a reload, and Undo steps
   blow(tab, "east south")
   tab.reload()
   expect tab.is_visible("Hare and Tortoise") and supplies(tab) == ["4 of 6", "2 of 4", "2 · par 4"]
-  choose(tab, "The Last Wind")
+  tab.click("Crossings")
+  expect listed(tab) == ["2: 2 winds used", "12: 3 winds used"]
+  tab.click(css("dialog strong", text: "The Last Wind"))
   expect supplies(tab) == ["2 of 2", "2 of 9", "3 · par 10"]
   tab.click("Undo")
   tab.click("Undo")
@@ -33,6 +43,7 @@ test "Next crossing resumes a journey, and a crossing that was left after arrivi
   expect supplies(tab) == ["6 of 6", "0 of 3", "0 · par 3"] and tab.is_disabled("Undo")
   tab.click("Crossings")
   expect tab.count(css("dialog li:first-child .earned")) == 3
+  expect listed(tab) == ["2: 1 wind used"]
 }
 
 test "a lost journey is shown again, and its last day can be taken back" {
@@ -60,6 +71,11 @@ test "two tabs that play at once keep both journeys" {
   expect supplies(third)[2] == "2 · par 10"
   choose(third, "Hare and Tortoise")
   expect supplies(third)[2] == "1 · par 4"
+
+  // A list that's left open follows the other tabs.
+  third.click("Crossings")
+  first.click("Undo")
+  expect listed(third) == ["2: 1 wind used", "12: 1 wind used"]
 }
 
 test "a journey that was saved in the bookmark alone becomes its crossing's" {
@@ -110,10 +126,54 @@ test "while storage is full a journey lasts for the visit, and its next move sav
   choose(tab, "Hare and Tortoise")
   choose(tab, "The First Knot")
   expect supplies(tab)[2] == "1 · par 3"
+  tab.click("Crossings")
+  expect listed(tab) == ["1: 1 wind used"] and tab.is_visible(css("#unsaved"))
+  tab.click("Close")
   tab.set_storage_full(false)
   tab.press("down")
+  tab.click("Crossings")
+  expect not tab.is_visible(css("#unsaved"))
+  tab.click("Close")
   choose(tab, "Hare and Tortoise")
   tab.reload()
   choose(tab, "The First Knot")
   expect supplies(tab)[2] == "2 · par 3"
+}
+
+test "an earlier date's Mirage is offered while it's unfinished or open" {
+  set_time_limit(120s)
+  tab = open_game()
+  tab.store(:local, "bookmark", `{"tale":{"mirage":"2027-01-08"},"winds":["west"]}`)
+  tab.reload()
+  expect supplies(tab) == ["1 of 2", "0 of 6", "1 · par 6"]
+  choose(tab, "The First Knot")
+  tab.reload()
+  tab.click("Crossings")
+  expect mirages(tab) == ["Mar 1, 2027", "Jan 8, 2027"]
+  expect listed(tab) == ["Jan 8, 2027: 1 wind used"]
+  tab.click(css("dialog small", text: "Jan 8, 2027"))
+  expect tab.is_visible("January 8, 2027") and supplies(tab) == ["1 of 2", "0 of 6", "1 · par 6"]
+
+  tab.click("Start over")
+  tab.click("Crossings")
+  expect mirages(tab) == ["Mar 1, 2027", "Jan 8, 2027"] and listed(tab) == []
+  tab.click(css("dialog strong", text: "The First Knot"))
+  tab.click("Crossings")
+  expect mirages(tab) == ["Mar 1, 2027"]
+}
+
+test "a year of unfinished Mirages is listed newest first, with none for one that's damaged" {
+  set_time_limit(180s)
+  tab = open_game()
+  for date in Date { year: 2026, month: 3, day: 1 }.through(Date { year: 2027, month: 3, day: 1 }) {
+    journey = "\{\"tale\":\{\"mirage\":\"{date}\"},\"winds\":[\"west\"]}"
+    tab.store(:local, "journey mirage {date}", journey, is_heard: false)
+  }
+
+  tab.store(:local, "journey mirage 2027-02-27", "nonsense")
+  tab.click("Crossings")
+  dates = mirages(tab)
+  expect dates.size == 365 and listed(tab).size == 365
+  expect dates[..3] == ["Mar 1, 2027", "Feb 28, 2027", "Feb 26, 2027"]
+  expect dates.last() == "Mar 1, 2026"
 }

@@ -2,7 +2,7 @@
 import random { Rng }
 import test_tabs { BrowserTab, css }
 import time { Date }
-import ./player { choose, open_game, supplies }
+import ./player { open_game, supplies }
 import ./rules/chapters { chapters }
 import ./rules/crossing { Position }
 import ./rules/grid { Wind }
@@ -85,7 +85,10 @@ fn take_step(tab: BrowserTab, edit rng: Rng, edit seat: Seat, edit kept: Kept) {
     }
     7..=10 => {
       tale = rng.below(tales.size)
-      choose(tab, tales[tale].title)
+      tab.click("Crossings")
+      used = kept.winds.filter(it => it.size > 0).map(it => it.size.with_noun("wind", "winds"))
+      expect tab.texts(css("dialog .used")) == used.map(it => "{it} used")
+      tab.click(css("dialog strong", text: tales[tale].title))
       if tale == seat.trip.tale and kept.winds[tale] == seat.trip.unfinished() { return }
       seat = resumed(Trip { tale, winds: kept.winds[tale] })
       kept.latest = seat.trip

@@ -138,7 +138,11 @@ test "the day's mirage can be crossed, is kept through a reload, and is new the 
   // It's always a later date on this side of the date line.
   tomorrow = open_game(time_zone: "Pacific/Kiritimati")
   tomorrow.click("All crossings")
-  expect tomorrow.count(css("dialog .earned")) == 0
+  expect tomorrow.name_of(css("dialog p + button .stars")) == "0 of 3 stars"
+
+  // The one that was crossed is offered too, since it's open.
+  expect tomorrow.name_of(css("dialog ul [aria-current] .stars")) == "3 of 3 stars"
+  expect tomorrow.count(css("dialog .earned")) == 3
 }
 
 test "a mirage that was begun on an earlier date is resumed in that date's desert" {

@@ -1,4 +1,5 @@
 // Finds a tale by its id.
+import time { Date }
 import ./chapters { chapters }
 import ./mirage
 import ./tale { Tale, TaleId }
@@ -17,4 +18,19 @@ pub fn after(id: TaleId) -> Tale? {
     :chapter(number) => find(:chapter(number + 1))
     :mirage(_) => none
   }
+}
+
+// The Mirages that are offered beside today's, newest first. A date can be later than today's if
+// the player has changed time zone.
+pub fn other_mirages(today: Date, open: TaleId, unfinished: [TaleId]) -> List<Date> {
+  claim every date: Date {
+    result.has(date) == (date != today and (open == :mirage(date) or unfinished.has(:mirage(date))))
+  }
+
+  claim every i in 1..result.size { result[i - 1].day_number() >= result[i].day_number() }
+
+  ids = unfinished.filter(id => id != open) + [open]
+  ids
+    .filter_map(id => if id is :mirage(date) and date != today { date } else { none })
+    .sorted_by(date => -date.day_number())
 }

@@ -19,7 +19,7 @@ test "from the fourth chapter on, none can be crossed without its wells" {
 }
 
 test "par earns three stars, one wind more earns two, and any arrival earns one" {
-  expect [3, 4, 5, 12].map(winds => chapters[0].stars_for(winds)) == [3, 2, 1, 1]
+  expect [3, 4, 5, 12].map(winds => tale.stars_for(winds, chapters[0].par)) == [3, 2, 1, 1]
 }
 
 // Whether the town can be reached by a guide who never chooses to be held up.

@@ -23,9 +23,20 @@ const roads: List<(Column, Text)> = [
 
 const dune_sizes: List<DuneSize> = [1, 1, 1, 2, 2, 2, 2, 3, 3, 3, 4, 5]
 
+pub const title = "The Mirage"
+
+fn without_sand(date: Date) -> Crossing {
+  (start_column, road) = roads[date.day_number().floor_mod(roads.size)]
+  bag = Bag { north: 2, east: 2, south: 2, west: 2 }
+  chart.read(start_column, road, dunes: "", bag: bag, skins: 2)
+}
+
+// This needs no search, so a list of many dates is quick to make.
+pub fn par_for(date: Date) -> Size { without_sand(date).stages.size }
+
 // Scatters sand until the road can be walked without losing a day, though not without thought.
 pub fn for_date(date: Date) -> Tale {
-  claim result.id == :mirage(date)
+  claim result.id == :mirage(date) and result.par == par_for(date)
 
   // Par can be made and can't be beaten, and the hasty guide doesn't arrive at all.
   claim result.par == result.crossing.stages.size
@@ -34,9 +45,7 @@ pub fn for_date(date: Date) -> Tale {
   claim not yields_to_haste(result.crossing)
 
   var rng = random.new(date.day_number())
-  (start_column, road) = roads[date.day_number().floor_mod(roads.size)]
-  bag = Bag { north: 2, east: 2, south: 2, west: 2 }
-  var crossing = chart.read(start_column, road, dunes: "", bag: bag, skins: 2)
+  var crossing = without_sand(date)
   par = crossing.stages.size
   loop {
     crossing.sand = scattered(edit rng, sparing: crossing.start)
@@ -46,7 +55,7 @@ pub fn for_date(date: Date) -> Tale {
 
   Tale {
     id: :mirage(date),
-    title: "The Mirage",
+    title,
     story: "This road wasn't here yesterday, and by tomorrow there will be another.",
     lesson: "Every guide sees the same mirage today. It can be crossed without losing a day.",
     par,

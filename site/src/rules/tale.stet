@@ -33,10 +33,10 @@ pub data Tale {
   crossing: Crossing,
 }
 
-pub fn Tale.stars_for(self, winds: Size) -> Int {
+pub fn stars_for(winds: Size, par: Size) -> Int {
   claim 1 <= result <= 3
-  claim (result == 3) == (winds <= @par)
-  claim (result == 1) == (winds >= @par + 2)
+  claim (result == 3) == (winds <= par)
+  claim (result == 1) == (winds >= par + 2)
 
-  if winds <= @par { 3 } else if winds == @par + 1 { 2 } else { 1 }
+  if winds <= par { 3 } else if winds == par + 1 { 2 } else { 1 }
 }

@@ -21,7 +21,7 @@ pub fn fewest_winds(tale: TaleId) -> Size? { @records.value.best(tale) }
 
 // Each unfinished journey is saved apart from the others, so that neither another tab's save nor
 // damage to one of them can reach the rest.
-const journey_prefix = "journey "
+pub const journey_prefix = "journey "
 
 fn journey_key(tale: TaleId) -> Text { journey_prefix + tale.key() }
 
@@ -34,6 +34,7 @@ pub proof fn journey_keys_differ(a: TaleId, b: TaleId) {
 
 // What the browser wouldn't save still lasts until the page is closed.
 var unsaved = Map<TaleId, List<Wind>>()
+pub live has_unsaved = @unsaved.any((_, winds) => not winds.is_empty())
 
 fn read_journey(key: Str) -> Bookmark? {
   claim if result is some(found) { journey_key(found.tale) == key }
@@ -45,6 +46,15 @@ fn read_journey(key: Str) -> Bookmark? {
 // The winds of a crossing's unfinished journey, whichever tab played them.
 pub fn winds_on(tale: TaleId) -> List<Wind> {
   @unsaved.get(tale) else read_journey(journey_key(tale))?.winds else []
+}
+
+// The winds used on each unfinished journey of a day or more.
+pub fn unfinished() -> Map<TaleId, Int> {
+  keys = Storage.keys(:local).filter(key => key.starts_with(journey_prefix))
+  var used = Map.of(keys.filter_map(key => read_journey(key)), it => (it.tale, it.winds.size))
+  for tale, winds in @unsaved { used[tale] = winds.size }
+  used.retain((_, winds) => winds > 0)
+  used
 }
 
 pub fn shelve(tale: TaleId, journey: Journey) {

@@ -1,6 +1,6 @@
 p { margin: 0; color: var(--faded); }
 
-ol {
+ol, ul {
   display: grid;
   grid-template-columns: repeat(auto-fill, minmax(min(10rem, 45%), 1fr));
   gap: 0.5rem;
@@ -31,3 +31,4 @@ button:hover { background: var(--accent); }
 button[aria-current] { border-color: var(--gold); }
 small { color: var(--gold); }
 strong { grid-column: span 2; font-weight: 500; }
+.used { grid-column: span 2; color: var(--water); font-size: 0.85rem; }

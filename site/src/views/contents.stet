@@ -1,41 +1,80 @@
-// The list of tales, with the stars that each has earned.
+// The list of tales, with the stars that each has earned, and the winds used on its journey.
 import locale
-import time
+import storage
+import time { Date }
+import ../rules/book
 import ../rules/chapters { chapters }
 import ../rules/mirage
-import ../rules/tale { Tale }
+import ../rules/tale { TaleId, stars_for }
 import ../state/game
 import ../state/saved
 import ./overlay { Overlay }
 import ./stars { Stars }
 
-fn stars_earned(tale: Tale) -> Int {
-  saved.fewest_winds(tale.id).map(winds => tale.stars_for(winds)) else 0
+fn stars_earned(id: TaleId, par: Size) -> Int {
+  saved.fewest_winds(id).map(winds => stars_for(winds, par)) else 0
 }
 
 pub view Contents(on.close) {
   var today = locale.local_date(Clock.now()) else time.date(Clock.now())
-  live todays_mirage = mirage.for_date(@today)
+  var used = saved.unfinished()
+  live other_tabs =
+    storage.watch(saved.journey_prefix, on.outside_change: @used = saved.unfinished())
+  live other_dates = book.other_mirages(@today, game.tale.id, @used.keys())
 
   <Overlay title="The crossings" on.close={on.close()}>
     <p id="total">
-      "You have {chapters.sum(tale => stars_earned(tale))} of {3 * chapters.size} stars."
+      "You have {chapters.sum(tale => stars_earned(tale.id, tale.par))} of {3 * chapters.size} stars."
     </p>
+    if saved.has_unsaved {
+      <p id="unsaved">"This browser wouldn't save every journey, so a reload will lose some."</p>
+    }
     <ol>
       for i, tale in chapters key i {
-        <li><Choice tale={tale} caption="{i + 1}" on.choose={on.close()}/></li>
+        <li>
+          <Choice
+            id={tale.id}
+            title={tale.title}
+            caption="{i + 1}"
+            stars={stars_earned(tale.id, tale.par)}
+            used={@used.get(tale.id)}
+            on.choose={on.close()}
+          />
+        </li>
       }
     </ol>
     <p>"And each day, the desert dreams up one more."</p>
-    <Choice tale={@todays_mirage} caption={locale.date(@today)} on.choose={on.close()}/>
+    <Mirage date={@today} is_today used={@used.get(:mirage(@today))} on.choose={on.close()}/>
+    if not @other_dates.is_empty() {
+      <ul aria-label="Mirages of other days">
+        for date in @other_dates key date.day_number() {
+          <li><Mirage date={date} used={@used.get(:mirage(date))} on.choose={on.close()}/></li>
+        }
+      </ul>
+    }
   </Overlay>
 }
 
-view Choice(tale: Tale, caption: Str, on.choose) {
-  live is_open = tale.id == game.tale.id
+// There may be hundreds of these, so a desert isn't searched for until it's chosen, and empty
+// stars, which would take most of the time that's left, are only drawn for today.
+view Mirage(date: Date, is_today: Bool = false, used: Int?, on.choose) {
+  live stars = stars_earned(:mirage(date), mirage.par_for(date))
+
+  <Choice
+    id={:mirage(date)}
+    title={mirage.title}
+    caption={locale.date(date)}
+    stars={if is_today or @stars > 0 { @stars } else { none }}
+    used={used}
+    on.choose={on.choose()}
+  />
+}
+
+view Choice(id: TaleId, title: Str, caption: Str, stars: Int?, used: Int?, on.choose) {
+  live is_open = id == game.tale.id
 
   fn choose() {
-    game.begin(tale)
+    game.begin(book.find(id) else panic("the list has only tales that are in the book"))
     on.choose()
   }
 
@@ -46,7 +85,10 @@ view Choice(tale: Tale, caption: Str, on.choose) {
     on.click={choose()}
   >
     <small>{caption}</small>
-    <Stars count={stars_earned(tale)}/>
-    <strong>{tale.title}</strong>
+    if stars is some(count) { <Stars count={count}/> }
+    <strong>{title}</strong>
+    if used is some(winds) {
+      <span class="used">"{winds.with_noun("wind", "winds")} used"</span>
+    }
   </button>
 }

@@ -1,5 +1,6 @@
 // The card that's laid over the picture when a journey is over.
 import ../rules/book
+import ../rules/tale { stars_for }
 import ../state/game
 import ./stars { Stars }
 
@@ -16,7 +17,7 @@ view Arrival(on.browse) {
   live winds = game.journey.days.size
 
   <section class="ending" aria-labelledby="ending">
-    <div class="prize"><Stars count={game.tale.stars_for(@winds)}/></div>
+    <div class="prize"><Stars count={stars_for(@winds, game.tale.par)}/></div>
     <h3 id="ending">"The gates swing open"</h3>
     <p>
       "You crossed with {@winds} winds. "
