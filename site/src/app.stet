@@ -9,6 +9,7 @@ import ./views/controls { Controls }
 import ./views/desert { Desert }
 import ./views/ending { Ending }
 import ./views/help { Help }
+import ./views/survey { Survey }
 
 var shows_contents = false
 var shows_help = false
@@ -20,6 +21,7 @@ view Page() {
       <Heading/>
       <div class="frame">
         <Desert/>
+        <Survey/>
         if game.acting is none { <Ending on.browse={@shows_contents = true}/> }
       </div>
       <div class="controls"><Controls/></div>

@@ -2,12 +2,13 @@
 import random { Rng }
 import test_tabs { BrowserTab, css }
 import time { Date }
-import ./player { open_game, supplies }
+import ./player { in_words, open_game, supplies }
 import ./rules/chapters { chapters }
 import ./rules/crossing { Position }
 import ./rules/grid { Wind }
 import ./rules/mirage
 import ./rules/solver
+import ./rules/survey
 import ./rules/tale { Tale }
 
 with test_tabs
@@ -109,6 +110,7 @@ fn expect_shown(tab: BrowserTab, seat: Seat) {
     "{seat.trip.winds.size} · par {tale.par}",
   ]
   expect tab.texts(css(".winds small")) == Wind.all.map(wind => "{now.bag.count(wind)} left")
+  expect in_words(tab) == survey.sentences(tale.crossing, now)
   expect tab.is_disabled("Undo") == seat.earlier.is_empty()
 }
 

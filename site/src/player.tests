@@ -26,6 +26,8 @@ pub fn supplies(tab: BrowserTab) -> List<Text> { tab.texts(css("#water, #stages,
 
 pub fn narration(tab: BrowserTab) -> Text { tab.texts(css("#narrator")).join("") }
 
+pub fn in_words(tab: BrowserTab) -> List<Text> { tab.texts(css("#survey li")) }
+
 // The color at `dx` and `dy` from the middle of a square, in a picture that's 800 wide.
 pub fn color_in(tab: BrowserTab, column: Int, row: Int, dx: Int, dy: Int) -> Text {
   scale = tab.bounding_box(css("canvas")).width / 800.0
