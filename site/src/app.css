@@ -25,7 +25,7 @@ h1 {
 main {
   display: grid;
   grid-template: "picture title" auto "picture controls" 1fr / minmax(0, 1fr) 22rem;
-  gap: 0.7rem 2rem;
+  gap: 0.3rem 2rem;
   padding: 0;
 }
 
@@ -33,7 +33,6 @@ hgroup { grid-area: title; }
 h2 { margin: 0; font-size: 1.65rem; line-height: 1.15; }
 p { margin: 0; line-height: 1.3; }
 .which { color: var(--gold); font-size: 0.7rem; letter-spacing: 0.12em; text-transform: uppercase; }
-.story { margin-top: 0.3rem; color: var(--faded); font-style: italic; }
 
 .frame {
   grid-area: picture;
@@ -53,23 +52,26 @@ p { margin: 0; line-height: 1.3; }
   gap: 0.8rem;
 }
 
-/* In a small window the picture goes between the title and the controls, and still has to fit. */
-@media (max-width: 52rem), (max-height: 32rem) {
+/*
+ * In a small window the picture goes between the title and the controls. It leaves 16rem for the
+ * rest, down to two lines of narration, unless that would make it too small to read.
+ */
+@media (max-width: 52rem), (max-height: 34rem) {
   .page {
-    --picture: calc((100dvh - 8.5rem) * 800 / 760);
+    --picture: calc(max(100dvh - 16rem, min(100dvh - 8.5rem, 19rem)) * 800 / 760);
     max-width: 38rem;
     padding-inline: 0.5rem;
     font-size: 0.95rem;
   }
 
   header button { padding-inline: 0.6rem; }
-  header { height: 2.8rem; }
+  header { height: 2.5rem; }
   h1 { font-size: 1.05rem; }
-  h2 { font-size: 1.25rem; }
-  .story { margin: 0; font-size: 0.85rem; }
-  main { grid-template: "title" "picture" "controls" / minmax(0, 1fr); gap: 0.5rem; }
+  hgroup { display: flex; flex-flow: row-reverse wrap; justify-content: space-between; align-items: baseline; }
+  h2 { margin-inline-end: auto; font-size: 1.1rem; }
+  main { grid-template: "title" "picture" "controls" / minmax(0, 1fr); gap: 0.25rem 0.5rem; }
   .frame { width: min(100%, var(--picture)); margin-inline: auto; padding: 2px; border-radius: 11px; }
-  .controls { gap: 0.6rem; }
+  .controls { gap: 0.4rem; }
 
   /* On a phone that's held sideways, they go beside it again. */
   @media (min-width: 35rem) and (orientation: landscape) {

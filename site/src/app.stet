@@ -59,6 +59,5 @@ view Heading() {
       }
     </p>
     <h2>{game.tale.title}</h2>
-    <p class="story">{game.tale.story}</p>
   </hgroup>
 }

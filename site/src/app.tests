@@ -1,5 +1,6 @@
-import test_tabs { css, wait }
+import test_tabs { BrowserTab, css, wait }
 import ./player { blow, choose, is_caravan_in, narration, open_game, painted_row, supplies }
+import ./rules/chapters { chapters }
 
 with test_tabs
 
@@ -156,6 +157,48 @@ test "on a phone that's held sideways, the desert and all four winds are in sigh
   expect boxes.count(box => box.y + box.height <= 375.0) == 5
 }
 
+fn expect_in_sight(tab: BrowserTab, width: Int, height: Int) {
+  tab.resize(width, height)
+  boxes = tab.bounding_boxes(css("h2, canvas, #water, .winds button, .tools button"))
+  expect boxes.size == 10
+  for i, box in boxes {
+    expect box.x >= 0.0 and box.x + box.width <= F64(width)
+    expect box.y >= 0.0 and box.y + box.height <= F64(height)
+    expect not boxes[..i].any(other => other.overlaps(box))
+  }
+
+  // That's not done by making the desert too small to read.
+  expect tab.bounding_box(css("canvas")).width >= 310.0
+}
+
+test "on the smallest phones, each crossing's desert, water, winds and Undo are in sight together" {
+  set_time_limit(180s)
+  tab = open_game(has_touch: true)
+  for title in chapters.map(tale => tale.title) + ["The Mirage"] {
+    choose(tab, title)
+    tab.hover(css("h1"))
+    for (width, height) in [(360, 560), (375, 560), (667, 375)] {
+      expect_in_sight(tab, width, height)
+
+      // A hint or a day's report can be read there too.
+      expect tab.bounding_box(css("#narrator")).y + 38.0 <= F64(height)
+    }
+  }
+}
+
+// The sizes lie on both sides of each change of layout.
+test "in any larger window they're in sight too, with the longest story or the longest lesson" {
+  set_time_limit(240s)
+  tab = open_game(has_touch: true)
+  choose(tab, each("What the Sand Swallows", "The First Knot"))
+  tab.hover(css("h1"))
+  for width in [360, 430, 559, 560, 667, 832, 833, 1280] {
+    for height in [375, 500, 544, 545, 560, 667, 740, 833, 1200] {
+      if height >= 560 or width >= 667 { expect_in_sight(tab, width, height) }
+    }
+  }
+}
+
 // A swipe on the desert releases a wind and the arrow keys do too, so neither can scroll to it.
 test "in a window of any shape, the whole desert is in sight at a good size" {
   set_time_limit(120s)
@@ -171,7 +214,7 @@ test "in a window of any shape, the whole desert is in sight at a good size" {
       expect desert.y >= 0.0 and desert.y + desert.height <= F64(height)
       expect desert.width >= 0.4 * F64(min(width, height))
       expect not tab.overflows_horizontally(css("html"))
-      expect not tab.bounding_boxes(css("button, hgroup")).any(box => box.overlaps(desert))
+      expect not tab.bounding_boxes(css("button, hgroup, .story")).any(box => box.overlaps(desert))
     }
   }
 }

@@ -2,10 +2,11 @@
 import test_tabs { BrowserTab, TestColor, css, open_blank_tab, wait }
 
 // Every frame is really painted, so the tests ask for few of them.
-pub fn open_game(time_zone: Str = "UTC") -> BrowserTab {
+pub fn open_game(time_zone: Str = "UTC", has_touch: Bool = false) -> BrowserTab {
   tab = open_blank_tab()
   tab.set_frame_rate(4)
   tab.set_time_zone(time_zone)
+  if has_touch { tab.add_touch_screen() }
   tab.visit("/")
   tab
 }

@@ -7,6 +7,7 @@ import ./supplies { Supplies }
 import ./winds { Winds }
 
 pub view Controls() {
+  <p class="story">{game.tale.story}</p>
   <Supplies/>
   <Narrator/>
   <Winds/>
@@ -24,7 +25,7 @@ pub view Controls() {
   <p class="tip">
     "Point at a wind, or drag across the desert, to see what it will do before you let it go."
   </p>
-  <Legend/>
+  <div class="key"><Legend/></div>
 }
 
 view Narrator() {

@@ -15,3 +15,9 @@ small { font-size: 0.9rem; }
 .skin.full { color: var(--water); }
 .skin :global(svg) { width: 1.35rem; height: 1.35rem; fill: transparent; transition: fill 0.5s; }
 .skin.full :global(svg) { fill: var(--water); }
+
+@media (max-width: 52rem), (max-height: 34rem) {
+  dl { padding-block: 0; border: none; line-height: 1.2; }
+  dd { font-size: 1.2rem; }
+  #water { padding-top: 0; }
+}

@@ -47,8 +47,8 @@ small { color: #57476a; }
 .arrow :global(svg) { width: 1.6rem; height: 1.6rem; }
 
 /* On a phone the winds share one row, so that they stay in sight with the desert. */
-@media (max-width: 52rem), (max-height: 32rem) {
+@media (max-width: 52rem), (max-height: 34rem) {
   .winds { grid-template: "west north south east" / 1fr 1fr 1fr 1fr; }
   .bag { display: none; }
-  button { height: 3.1rem; column-gap: 0.1rem; }
+  button { height: 2.8rem; column-gap: 0.1rem; }
 }
