@@ -230,6 +230,25 @@ test "an ending is in sight even in the smallest windows" {
   }
 }
 
+test "a loss's card is in sight and hides no square, in a window of any shape" {
+  set_time_limit(240s)
+  tab = open_game(has_touch: each(false, true))
+  choose(tab, "The Last Wind")
+  blow(tab, "east east")
+  tab.hover(css("h1"))
+  for width in [320, 360, 390, 667, 844, 1100, 1920] {
+    for height in [320, 375, 390, 560, 800, 1200] {
+      tab.resize(width, height)
+      (desert, card) = (tab.bounding_box(css("canvas")), tab.bounding_box(css(".ending")))
+
+      // The sky is 172 of the picture's 760 units.
+      expect card.y >= 0.0 and card.y + card.height <= desert.y + desert.height * 172.0 / 760.0
+      expect card.x >= 0.0 and card.x + card.width <= F64(width)
+      expect not tab.bounding_boxes(css("header button, .controls")).any(box => box.overlaps(card))
+    }
+  }
+}
+
 test "random clicks and reloads break nothing" {
   set_time_limit(180s)
   tab = open_game()

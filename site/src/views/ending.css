@@ -14,9 +14,6 @@
   text-align: center;
 }
 
-/* A loss is told over the sky, so that the player can see what went wrong. */
-.lost { inset: 1rem 0 auto; padding-block: 0.7rem; gap: 0.4rem; }
-
 h3 { margin: 0; color: var(--gold); font-size: 1.5rem; }
 p { margin: 0; line-height: 1.3; text-wrap: balance; }
 .prize { display: grid; font-size: 2rem; }
@@ -29,10 +26,33 @@ p { margin: 0; line-height: 1.3; text-wrap: balance; }
   button { padding-inline: 0.3rem; font-size: 0.75rem; }
 }
 
+/* A loss stands on the horizon and grows upward, so that it hides no square at any size. */
+.lost {
+  inset: auto 0 calc(100% * 588 / 760) 0;
+  gap: 0.4rem;
+  width: fit-content;
+  padding-block: 0.6rem;
+  box-shadow: none;
+}
+
+/* Under a low sky there's no room for the storyteller. */
+@container (max-width: 42rem) {
+  .lost { gap: 0.3rem; padding: 0.1rem 0.5rem 0.3rem; border-radius: 0.6rem; }
+  .lost h3 { font-size: 1rem; line-height: 1.15; }
+  .lost p { display: none; }
+  .lost .row { flex-wrap: nowrap; }
+  .lost button { min-height: 2rem; padding-block: 0; }
+}
+
 @media (prefers-reduced-motion: no-preference) {
   .ending { animation: rise 0.4s ease-out; }
+  .lost { animation-name: appear; }
 }
 
 @keyframes rise {
   from { opacity: 0; translate: 0 1rem; }
+}
+
+@keyframes appear {
+  from { opacity: 0; }
 }
