@@ -64,7 +64,8 @@ p { margin: 0; line-height: 1.3; }
     font-size: 0.95rem;
   }
 
-  header button { min-height: 2.5rem; padding-inline: 0.6rem; }
+  header button { padding-inline: 0.6rem; }
+  @media (pointer: coarse) { header button { min-height: 2.5rem; } }
   header { height: 2.5rem; }
   h1 { font-size: 1.05rem; }
   hgroup { display: flex; flex-flow: row-reverse wrap; justify-content: space-between; align-items: baseline; }

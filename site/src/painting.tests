@@ -1,5 +1,7 @@
 // What the canvas tells a player, read back from its pixels.
 import test_tabs { BrowserTab, TestColor, css, wait }
+import ./picture/arrows
+import ./picture/layout
 import ./player { blow, choose, open_game, painted_row, supplies }
 import ./rules/chapters { chapters }
 import ./rules/grid { Square, Wind }
@@ -144,63 +146,70 @@ test "the outlined squares are always the stage that the caravan walks next" {
   expect outlined(tab).size == 0 and flags(tab).size == 0
 }
 
-// An arrow's ink lets a little of the ground through. The route's blue has less red in it.
-fn is_inked(tab: BrowserTab, square: Square, wind: Wind, back: Int, aside: Int) -> Bool {
-  (dx, dy) = (aside * wind.dy.abs() - back * wind.dx, aside * wind.dx.abs() - back * wind.dy)
+// A line that's three pixels wide has one or two that are all ink, and paler ones beside them.
+fn is_inked(tab: BrowserTab, square: Square, dx: Int, dy: Int) -> Bool {
   TestColor { r, g, b, .. } = pixel(tab, square, dx, dy)
-  80 <= r <= 120 and g <= 125 and b >= 145
+  r <= 110 and g <= r and b >= 120
 }
 
-// Reads a forecast's arrows: o for a tail, - for a shaft that enters a square, and X for a head.
-fn arrows(tab: BrowserTab, wind: Wind) -> Text {
-  marks = squares.map(square => {
-    if is_inked(tab, square, wind, 0, 2) { return "o" }
-    barbs = if wind.dx == 0 { 38 } else { 44 }
-    if [4, -5].all(aside => is_inked(tab, square, wind, barbs, aside)) { return "X" }
-    if [33, 37, 41].any(back => is_inked(tab, square, wind, back, 0)) { "-" } else { "." }
-  })
+// Reads both sides of a square: 1, 2 or G for a tail in that dune's color, and X for a head.
+fn arrow_ends(tab: BrowserTab, square: Square, wind: Wind) -> Text {
+  (aside_x, aside_y, tail, tip) = if wind.dx == 0 { (31, 0, 8, -17) } else { (0, 24, 10, -20) }
+  var tails = "", heads = ""
+  for side in [1, -1] {
+    (x, y) = (side * aside_x, side * aside_y)
+    if is_inked(tab, square, x + tip * wind.dx, y + tip * wind.dy) { heads.add("X") }
+    (tail_x, tail_y) = (x + tail * wind.dx, y + tail * wind.dy)
+    if not is_inked(tab, square, tail_x - 6, tail_y) { continue }
+    tails.add(match color(tab, square, tail_x, tail_y) {
+      "#fbc63c" => "1"
+      "#f79c3e" => "2"
+      "#d9683f" => "G"
+      else => ""
+    })
+  }
 
-  marks.chunks(8).map(row => row.join("")).join("\n")
+  if tails == "" and heads == "" { "." } else { heads + tails }
 }
 
-// The dunes are those of The Widow's Well. A tail is hidden by a dune that lands on it.
-fn expected_arrows(wind: Wind) -> Text {
+// The dunes are those of The Widow's Well.
+fn expected_ends(wind: Wind) -> Text {
   match wind {
     :north => """
-      ...X..-.
-      ..X-X.o.
-      X.--oX..
-      -.-oXo..
-      o.o.o...
-      ........
-      ......X.
+      . . . X . . . .
+      . . X . X . 2 .
+      X . . . G X . .
+      . . . 1 X G . .
+      2 . 1 . G . . .
+      . . . . . . . .
+      . . . . . . X .
       """
     :east => """
-      ........
-      X.....o-
-      ....oX..
-      ...o-oX.
-      o-X-oX..
-      ........
-      ........
+      . . . . . . . .
+      X . . . . . 2 .
+      . . . . G X . .
+      . . . 1 . G XX .
+      2 . X1 . G XX . .
+      . . . . . . . .
+      . . . . . . . .
       """
     :south => """
-      ..X.....
-      ......o.
-      ....o.-.
-      ...oXoX.
-      o.o-oX..
-      -.--X...
-      X.-X....
+      . . X . . . . .
+      . . . . . . 2 .
+      . . . . G . . .
+      . . . 1 X G X .
+      2 . 1 . G X . .
+      . . . . X . . .
+      X . . X . . . .
       """
     :west => """
-      ........
-      ....X-o.
-      ...Xo...
-      X--oXo..
-      o-oXo.XX
-      ........
-      ........
+      . . . . . . . .
+      . . . . X . 2 .
+      . . . X G . . .
+      X . . 1 X G . .
+      2 . 1 X G . X X
+      . . . . . . . .
+      . . . . . . . .
       """
   }
 }
@@ -208,10 +217,51 @@ fn expected_arrows(wind: Wind) -> Text {
 test "a forecast's arrows lead from where each dune is to where it will land" {
   set_time_limit(120s)
   tab = open_at_full_size("The Widow's Well")
+  sand = chapters[3].crossing.sand
   for wind in Wind.all {
     tab.hover("Blow {wind.name}")
     wait(500ms)
-    expect arrows(tab, wind) == expected_arrows(wind)
+    marks = squares.map(square => arrow_ends(tab, square, wind))
+    expect marks.chunks(8).map(row => row.join(" ")).join("\n") == expected_ends(wind)
+
+    // Each shaft is painted as far as the desert's edge.
+    for points in sand.drifts(wind).flat_map(drift => arrows.for_drift(sand, drift, wind)) {
+      for at in [6, 12, 18].map(i => points[i]) {
+        if not (0.0 <= at.x < 800.0 and layout.horizon <= at.y < 760.0) { continue }
+        (x, y) = (at.x.to_int_clamped() - 50, at.y.to_int_clamped() - 214)
+        expect is_inked(tab, squares[0], x, y)
+      }
+    }
+  }
+}
+
+// Points all over a well's water, away from its glints.
+fn water_in(tab: BrowserTab, well: Square) -> List<Text> {
+  [(-17, 5), (-9, 10), (0, 11), (14, 4), (17, 2), (0, 3), (8, -3), (-8, -4), (0, -10)].map(
+    ((dx, dy)) => color(tab, well, dx, dy)
+  )
+}
+
+test "in any forecast, a well that will be open has nothing over its water" {
+  set_time_limit(240s)
+  clear_water = List.filled(8, Text("#2fa9dd")) + [Text("#175f94")]
+  tab = open_at_full_size("The Last Wind")
+  tab.hover("Blow east")
+  wait(500ms)
+  for (column, row) in [(1, 1), (4, 2), (6, 4), (2, 6)] {
+    expect water_in(tab, Square { column, row }) == clear_water
+  }
+
+  for tale in chapters[3..] {
+    turn_to(tab, tale.title)
+    for wind in Wind.all.filter(it => tale.crossing.bag.has(it)) {
+      tab.hover("Blow {wind.name}")
+      wait(250ms)
+      for well in tale.crossing.stages.filter_map(stage => stage.well) {
+        expect (water_in(tab, well) == clear_water)
+          == not tale.crossing.sand.blown(wind).covers(well)
+      }
+    }
   }
 }
 

@@ -1,33 +1,46 @@
 // While a wind is aimed, each dune is shown where it would land. This shows where it came from.
 import browser
-import ../rules/grid { Wind }
+import ../rules/crossing { Crossing }
 import ../rules/journey { Day }
-import ./brush { Pen, below_horizon, line, oval, placed, stroke }
+import ../rules/sand { DuneSize, reach }
+import ./arrows
+import ./brush { Pen, below_horizon, line, oval }
 import ./dunes
-import ./layout { Point, center, step, travel_lines }
+import ./layout { Point, center, point }
 
-const ink = "#5a5fb0"
+const ink = "#33307e"
+const halo = "#fff9ec"
 
-pub fn paint_trails(pen: Pen, day: Day) {
-  drifts = day.dawn.sand.drifts(day.wind)
+// None is painted on a well, where it would look like sand over the water.
+pub fn paint_faded_dunes(pen: Pen, crossing: Crossing, day: Day) {
   below_horizon(pen, () => {
     pen.global_alpha = 0.25
-    for drift in drifts { dunes.paint(pen, center(drift.from), drift.size) }
-
-    pen.global_alpha = 0.85
-    for drift in drifts {
-      for (from, to) in travel_lines(drift, day.wind) { paint_arrow(pen, from, to, day.wind) }
+    for square, size in day.dawn.sand.dunes {
+      if crossing.stages.any(stage => stage.well == square) { continue }
+      dunes.paint(pen, center(square), size)
     }
   })
 }
 
-// The arrow stops short, so that the dune it points to doesn't hide its head.
-fn paint_arrow(pen: Pen, from: Point, to: Point, wind: Wind) {
-  tip = to - step(wind) * 0.38
-  oval(pen, ink, from, 4, 4)
-  line(pen, ink, 2.5, [from, tip], dashes: [6, 7])
-  placed(pen, tip, 1, () => {
-    pen.rotate(layout.angle(wind))
-    stroke(pen, ink, 3, "M-9-7L0 0L-9 7")
+pub fn paint_arrows(pen: Pen, day: Day) {
+  sand = day.dawn.sand
+  below_horizon(pen, () => {
+    for drift in sand.drifts(day.wind) {
+      for points in arrows.for_drift(sand, drift, day.wind) { paint_arrow(pen, points, drift.size) }
+    }
   })
+}
+
+// Its tail has its dune's color, and its pale edge keeps it apart from whatever it crosses.
+fn paint_arrow(pen: Pen, points: [Point], size: DuneSize) {
+  [tail, .., before, tip] = points else panic("an arrow has many points")
+  back = (before - tip) * (11.0 / (before - tip).length())
+  barb = point(back.y, -back.x) * 0.6
+  for (color, width) in [(halo, 6.5), (ink, 3.0)] {
+    line(pen, color, width, points)
+    line(pen, color, width, [tip + back + barb, tip, tip + back - barb])
+  }
+
+  oval(pen, ink, tail, 6.5, 6.5)
+  oval(pen, dunes.colors_for(reach(size)).lit, tail, 4, 4)
 }

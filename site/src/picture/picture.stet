@@ -24,8 +24,9 @@ pub fn paint(pen: Pen, journey: Journey, playback: Playback?, foreseen: Day?, se
   paint_sky(pen, crossing, scene, seconds)
   paint_ground(pen, crossing, scene, if foreseen is none { setback(playback) } else { foreseen })
   paint_wells(pen, crossing, scene, seconds)
-  if foreseen is some(day) { forecast.paint_trails(pen, day) }
+  if foreseen is some(day) { forecast.paint_faded_dunes(pen, crossing, day) }
   paint_pieces(pen, scene)
+  if foreseen is some(day) { forecast.paint_arrows(pen, day) }
   if playback is some(it) { effects.paint(pen, crossing, it) }
 }
 

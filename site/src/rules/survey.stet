@@ -9,9 +9,8 @@ pub const bearings: Text =
 
 pub fn sentences(crossing: Crossing, now: Position) -> List<Text> {
   caravan: List<Text> = ["The caravan is at {place(crossing.camp_after(now.stages_done))}."]
-  dunes = in_reading_order(now.sand).map(
-    ((square, size)) => "A dune of size {size} is at {place(square)}."
-  )
+  dunes = in_reading_order(now.sand)
+    .map(((square, size)) => "A dune of size {size} is at {place(square)}.")
 
   caravan + stages(crossing, now) + wells(crossing, now) + dunes
 }
