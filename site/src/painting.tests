@@ -154,7 +154,7 @@ fn is_inked(tab: BrowserTab, square: Square, dx: Int, dy: Int) -> Bool {
 
 // Reads both sides of a square: 1, 2 or G for a tail in that dune's color, and X for a head.
 fn arrow_ends(tab: BrowserTab, square: Square, wind: Wind) -> Text {
-  (aside_x, aside_y, tail, tip) = if wind.dx == 0 { (31, 0, 8, -17) } else { (0, 24, 10, -20) }
+  (aside_x, aside_y, tail, tip) = if wind.dx == 0 { (31, 0, 8, -30) } else { (0, 24, 10, -36) }
   var tails = "", heads = ""
   for side in [1, -1] {
     (x, y) = (side * aside_x, side * aside_y)
@@ -233,6 +233,43 @@ test "a forecast's arrows lead from where each dune is to where it will land" {
       }
     }
   }
+}
+
+// The label over a square's numeral, as the points that are white, or none if it has no label.
+fn label_in(tab: BrowserTab, square: Square) -> List<Bool>? {
+  if not [-14, -2, 10].all(dx => color(tab, square, dx, -28) == "#33307e") { return none }
+  List.filled_by(75, i => color(tab, square, 3 * (i % 15) - 23, 3 * (i / 15) - 22) == "#fff9ec")
+}
+
+fn labels(tab: BrowserTab) -> Map<Square, List<Bool>> {
+  Map.of(
+    squares.filter_map(square => label_in(tab, square).map(label => (square, label))),
+    it => it,
+  )
+}
+
+test "a forecast labels each merge with its parts, over the numeral of their sum" {
+  set_time_limit(180s)
+  tab = open_at_full_size("The Last Wind")
+  four = numeral_in(tab, 2, 0)
+  expect labels(tab).is_empty()
+  tab.hover("Blow east")
+  wait(500ms)
+  east = labels(tab)
+  expect east.keys() == [Square { column: 4, row: 1 }] and numeral_in(tab, 4, 1) == four
+
+  // These are 2+3 and 1+2+3.
+  tab.hover("Blow north")
+  wait(500ms)
+  north = labels(tab)
+  expect north.keys() == [Square { column: 4, row: 1 }, Square { column: 4, row: 3 }]
+  expect Set.of(east.values() + north.values()).size == 3
+
+  // Fonts differ between machines, so the first is compared with another 1+3.
+  turn_to(tab, "The Widow's Well")
+  tab.hover("Blow east")
+  wait(500ms)
+  expect label_in(tab, Square { column: 6, row: 3 }) == east.values()[0]
 }
 
 // Points all over a well's water, away from its glints.

@@ -13,7 +13,7 @@ pub fn for_drift(sand: Sand, drift: Drift, wind: Wind) -> List<List<Point>> {
   // A longer bow stands farther out, so that it clears any shorter one that ends where it does.
   rise = 5.5 * F64(drift.distance) - 1.5
   travel_lines(drift, wind).map(((from, to)) => {
-    (tail, tip) = (from + step(wind) * 0.1, to - step(wind) * 0.2)
+    (tail, tip) = (from + step(wind) * 0.1, to - step(wind) * 0.36)
     List.filled_by(25, i => {
       along = F64(i) / 24.0
       tail.mix(tip, along) + side * (clearance + rise * swell(along * along).sqrt())

@@ -26,7 +26,11 @@ pub fn paint(pen: Pen, journey: Journey, playback: Playback?, foreseen: Day?, se
   paint_wells(pen, crossing, scene, seconds)
   if foreseen is some(day) { forecast.paint_faded_dunes(pen, crossing, day) }
   paint_pieces(pen, scene)
-  if foreseen is some(day) { forecast.paint_arrows(pen, day) }
+  if foreseen is some(day) {
+    forecast.paint_arrows(pen, day)
+    forecast.paint_sums(pen, day)
+  }
+
   if playback is some(it) { effects.paint(pen, crossing, it) }
 }
 

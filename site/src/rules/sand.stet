@@ -85,6 +85,14 @@ pub fn Sand.drifts(self, wind: Wind) -> List<Drift> {
   @dunes.map((from, size) => @drift(from, size, wind))
 }
 
+// The sizes of the dunes that a wind brings to a square, smallest first.
+pub fn Sand.parts_at(self, square: Square, wind: Wind) -> List<DuneSize> {
+  claim result.sum() == @blown(wind).size_at(square)
+  claim result.size == @drifts(wind).count(drift => drift.to == square)
+
+  @drifts(wind).filter(drift => drift.to == square).map(drift => drift.size).sorted()
+}
+
 pub fn Sand.blown(self, wind: Wind) -> Sand {
   // The total never changes, and each dune holds exactly what was blown to its square.
   claim result.total() == @total()
