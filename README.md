@@ -30,21 +30,28 @@ These are proved, for every desert and every wind, short of an integer overflow.
 - A way that the solver finds reaches the town, and none is shorter. If it finds none, there's none with the winds that are left.
 - A hint gives the first wind and the length of a shortest way. If there's no way, it gives the fewest days to undo. On a crossing that can be made, there's a hint until the caravan arrives.
 - Only an arrival is noted as a record. Its crossing's record becomes the lesser of the old one and the winds used, and no other crossing's record is changed or invented. No two crossings share a record, and nor do two dates' Mirages. That the page names the crossing that was really played is only tested.
+- Saving a crossing's journey writes under that crossing's key alone, and no two crossings share a key. What's read back from a key names the same crossing. A journey's winds are offered for resuming unless it has arrived. That the page passes the right crossing and replays the right winds is only tested.
+- Given the unfinished journeys, the other dates' Mirages that are offered are just those and the open one, newest first. Finding the unfinished journeys is only tested.
+- The parts of a merge in a forecast are as many as the dunes that land there, and add up to the merged dune. Its label is only tested.
 - Par earns three stars, one wind more earns two, and any more earns one.
 - A Mirage can be crossed in its par, which is a wind for each stage, and in no fewer. It has also passed the search's check for haste. That the check is right is only tested, and the search isn't proved to end.
 
-The proofs stop short of the page, with one exception: the numeral that's handed to the brush for a dune is the size of the scene's dune in that place. Building the scene, and what the brush then paints, are only tested.
+The proofs say nothing of what the page shows, with one exception: the numeral that's handed to the brush for a dune is the size of the scene's dune in that place. Building the scene, and what the brush then paints, are only tested.
 
 These are only tested.
 
 - Every chapter, every Mirage of 2027 and those of some random dates are well laid out, and have the solver's answer as their par.
 - **A Mirage takes thought.** None of those Mirages is crossed by a hasty guide, who each day takes the wind that leaves the most water, then the one that gets farthest, and then the first clockwise from north. A guide who breaks those ties another way may be lucky (see below).
 - **A date's Mirage stays the same,** since its saved winds and record depend on that. All of 2027's are pinned, and no other year's.
-- What the canvas shows, read from its pixels: every chapter's road, camps and wells, and which camp each well is joined to. In a few chapters, the dunes and their numerals, the caravan, the next stage, and a forecast's arrows and marks.
-- In windows from 320 by 320 up, the whole desert is painted, and is in sight without scrolling.
+- What the canvas shows, read from its pixels: every chapter's road, camps and wells, and which camp each well is joined to. In a few chapters, the dunes and their numerals, the caravan, the next stage, and a forecast's arrows, sums and marks. In each chapter's first forecasts, that every well that will be open shows clear water.
+- For random lines of dunes, each arrow joins its dune's two squares, keeps off any well's water, and runs along no other arrow.
+- **The desert in words is the journey's present position,** after every step of two tabs' random play, and against answers worked out by hand. No real screen reader has been tried.
+- In windows from 320 by 320 up, the whole desert is painted, and is in sight without scrolling, and a loss's card hides no square. From the sizes given below, the water, the winds and Undo are in sight with it.
 - The page's words and figures, its three endings, gestures, keys and Undo.
 - Letting go of a drag releases its wind only if that's still the one that's aimed. So after a key such as H or Z, it releases nothing unless the pointer has moved again.
-- Saving and resuming, in one tab or two, and that what players have already saved is still understood.
+- **Nothing done on one crossing changes another's journey, and a resumed journey is where its winds lead from the outset.** Two tabs play at random beside a plain model.
+- That what players have already saved is still understood, and that damage to one record or journey costs no other.
+- The list with 365 unfinished Mirages. Its speed was measured by hand, at about a third of a second.
 - After every event in the page tests: the journey is on the open tale's crossing, and any hint or day that's being acted out is up to date.
 
 The scenery was checked by eye. Nobody has listened to the sound, and the tests only show that it raises no error. No rule above relies on a check at run time, though a number's range or an index is guarded there where the compiler can't prove it safe.
@@ -73,11 +80,11 @@ The scenery was checked by eye. Nobody has listened to the sound, and the tests 
 
 - **Without sight.** A screen reader can read the journey's present position in words: the caravan's square, the squares of each stage still to walk, each well's square and camp and whether it's buried, and each dune's size and square. Columns count 1 to 8 from the west, and rows 1 to 7 from the north. It isn't announced with each wind.
 - **On a small phone.** The whole desert, the water, the winds and Undo are in sight together from 360 by 560 up, and sideways from 667 by 375 up. In a small window the story and the lesson go below them.
-- **After a loss,** its card hides no square.
+- **After a loss,** its card hides no square. On a small picture it leaves out the storyteller's line.
 - **In a forecast,** each dune has its own arrow, a merge shows its sum, such as 1+3, and a well that will be open has nothing over its water.
 
 ## The code
 
 In site/src, rules/ has the rules, the solver and the crossings, with no vars or views. state/ has what the page remembers, picture/ paints the canvas, and views/ has the markup.
 
-The page uses Stet's look, icons, dialog, shortcuts and extra/undo. It leaves out tooltips and toasts, since a forecast has to follow a drag or a key too, and a day's report has to stay until the next. The crossings are a grid of buttons with nothing to sort, so they don't use extra/data_table.
+The page uses Stet's look, icons, dialog, shortcuts and extra/undo. It leaves out tooltips and toasts, since a forecast has to follow a drag or a key too, and a day's report has to stay until the next. The crossings are a grid of buttons with nothing to sort, so they don't use extra/data_table. Each journey has its own key in `Storage`, and isn't in `storage.records`, because a crossing has to resume at once, and records load a moment after the page.

@@ -2,6 +2,7 @@ import icons { Icon }
 import locale
 import ./rules/chapters { chapters }
 import ./state/game
+import ./state/saved
 import ./state/sound
 import ./views/commands
 import ./views/contents { Contents }
@@ -10,6 +11,9 @@ import ./views/desert { Desert }
 import ./views/ending { Ending }
 import ./views/help { Help }
 import ./views/survey { Survey }
+
+// No handler can go round these, and write over a journey or a record in some other way.
+claim never uses Storage.set except [saved.shelve, saved.keep, sound.toggle]
 
 var shows_contents = false
 var shows_help = false
