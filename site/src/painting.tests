@@ -310,7 +310,7 @@ test "a well is foreseen in green and gives its water, unless the day's wind bur
   blow(tab, "north")
   tab.hover("Blow {wind}")
   wait(500ms)
-  expect color(tab, well, 38, -32) == tint
+  expect color(tab, well, 22, -35) == tint
 
   // Drops leap in an arc to the camp, which is the next square to the east.
   tab.click("Blow {wind}")
