@@ -76,12 +76,24 @@ The scenery was checked by eye. Nobody has listened to the sound, and the tests 
 - A journey that the browser won't save still lasts until the page is closed or reloaded, and the list says so.
 - Start over can be undone, but not after a reload, or after leaving the crossing.
 
+## Making a crossing
+
+- **The limits.** The road starts in the bottom row, on no dune, and ends in the top row. It steps north, east, south or west, and never crosses itself or an edge. It has 1 to 12 stages, each of 1 to 3 squares. Each stage ends at a camp, which may have one well, off the road and directly beside that camp and no other. There are up to 24 dunes of sizes 1 to 9, 0 to 3 of each wind, and 1 to 6 waterskins. The title has 1 to 40 characters, after trimming.
+- **The draft.** There's one, which starts blank or as a copy of the open crossing's outset, and survives a reload. Starting another asks first if that would lose work. Edits can be undone.
+- **The verdict** names each broken limit and its squares, or says that the draft can't be crossed, or gives its par and how many lists of winds make par. Editing never waits for it, and an earlier draft's is never shown.
+- **Keeping** takes a draft that's within the limits and can be crossed. It opens, and is listed under "Your crossings", newest first. It has its own journey, record and stars, which aren't among the 36.
+- Two of your crossings are the same if their roads, camps, wells, dunes, winds and waterskins are. Keeping the same one again only renames it.
+- **Removing** one asks first, and takes its journey and record with it. If it was open, The First Knot opens.
+- The rules above for tabs, damage and a browser that won't save cover these crossings too.
+- **A link** holds a crossing and its title, and none of your play. Opening it adds the crossing and opens it, or resumes it under your own title if you have it. Par is always worked out afresh.
+- A link that's cut short, or whose crossing breaks a limit or can't be crossed, is refused with the reason, and changes nothing that's saved. A link acts once. Today's links have to work in later versions.
+
 ## Reading the desert
 
 - **Without sight.** A screen reader can read the journey's present position in words: the caravan's square, the squares of each stage still to walk, each well's square and camp and whether it's buried, and each dune's size and square. Columns count 1 to 8 from the west, and rows 1 to 7 from the north. It isn't announced with each wind.
 - **On a small phone.** The whole desert, the water, the winds and Undo are in sight together from 360 by 560 up, and sideways from 667 by 375 up. In a small window the story and the lesson go below them.
 - **After a loss,** its card hides no square. On a small picture it leaves out the storyteller's line.
-- **In a forecast,** each dune has its own arrow, a merge shows its sum, such as 1+3, and a well that will be open has nothing over its water.
+- **In a forecast,** each dune has its own arrow, a merge shows its sum, such as 1+3, clear of its numeral, and a well that will be open has nothing over its water.
 
 ## The code
 
