@@ -237,8 +237,8 @@ test "a forecast's arrows lead from where each dune is to where it will land" {
 
 // The label over a square's numeral, as the points that are white, or none if it has no label.
 fn label_in(tab: BrowserTab, square: Square) -> List<Bool>? {
-  if not [-14, -2, 10].all(dx => color(tab, square, dx, -28) == "#33307e") { return none }
-  List.filled_by(75, i => color(tab, square, 3 * (i % 15) - 23, 3 * (i / 15) - 22) == "#fff9ec")
+  if not [-14, -2, 10].all(dx => color(tab, square, dx, -35) == "#33307e") { return none }
+  List.filled_by(75, i => color(tab, square, 3 * (i % 15) - 23, 3 * (i / 15) - 29) == "#fff9ec")
 }
 
 fn labels(tab: BrowserTab) -> Map<Square, List<Bool>> {
@@ -270,6 +270,21 @@ test "a forecast labels each merge with its parts, over the numeral of their sum
   tab.hover("Blow east")
   wait(500ms)
   expect label_in(tab, Square { column: 6, row: 3 }) == east.values()[0]
+}
+
+test "a merge's label is clear of its numeral" {
+  set_time_limit(120s)
+  tab = open_at_full_size("The Last Wind")
+  tab.hover("Blow east")
+  wait(500ms)
+
+  // The dune's own colors show in a band between them, which is as wide as the numeral.
+  for dy in -6..=-4 {
+    for dx in -13..=5 by 2 {
+      TestColor { r, b, .. } = pixel(tab, Square { column: 4, row: 1 }, dx, dy)
+      expect r >= 150 and b <= 160
+    }
+  }
 }
 
 // Points all over a well's water, away from its glints.

@@ -52,7 +52,7 @@ pub fn paint_sums(pen: Pen, day: Day) {
   for square in day.merges() {
     sum = sum_at(day, square)
     half = point(9.0 * F64(sum.size) - 10.0, 0)
-    placed(pen, center(square) + point(-2, -16), 0.9, () => {
+    placed(pen, center(square) + point(-2, -23), 0.9, () => {
       line(pen, halo, 32, [half * -1.0, half])
       line(pen, ink, 28, [half * -1.0, half])
       write(pen, sum, point(0, 2), color: halo, edge: ink)
