@@ -1,5 +1,6 @@
 import icons { Icon }
 import locale
+import site
 import ./rules/chapters { chapters }
 import ./state/game
 import ./state/saved
@@ -11,6 +12,8 @@ import ./views/desert { Desert }
 import ./views/ending { Ending }
 import ./views/help { Help }
 import ./views/survey { Survey }
+
+const config = site.Config { wasm: ["site/src/rules/bits"] }
 
 // No handler can go round these, and write over a journey or a record in some other way.
 claim never uses Storage.set except [saved.shelve, saved.keep, sound.toggle]

@@ -107,3 +107,97 @@ pub fn Sand.blown(self, wind: Wind) -> Sand {
 
   settled
 }
+
+// The sand that a wind brings to a square from so many squares upwind.
+pub spec fn Sand.brought(self, to: Square, wind: Wind, distance: Int) -> Int {
+  from = to.downwind(wind, -distance)
+  size = @dunes.get(from) else return 0
+  if @drift(from, size, wind).distance == distance { size } else { 0 }
+}
+
+spec fn Drift.share(self, from: Square, distance: Int) -> Int {
+  if @from == from and @distance == distance { @size } else { 0 }
+}
+
+spec fn total_share(drifts: [Drift], from: Square, distance: Int) -> Int {
+  opaque
+
+  drifts.sum(it => it.share(from, distance))
+}
+
+proof fn one_drift_from(drifts: [Drift], from: Square, distance: Int) {
+  require every j in 0..drifts.size {
+    every i in 0..j { drifts[i].from != drifts[j].from }
+  }
+
+  claim every drift in drifts {
+    if drift.from == from {
+      total_share(drifts, from, distance) == drift.share(from, distance)
+    }
+  }
+
+  claim if drifts.all(it => it.from != from) { total_share(drifts, from, distance) == 0 }
+
+  if drifts.size > 0 { one_drift_from(drifts[..drifts.size - 1], from, distance) }
+}
+
+proof fn brought_by_drifts(sand: Sand, wind: Wind, to: Square, distance: Int) {
+  require 1 <= distance <= 3 and sand.drifts(wind) returns _
+
+  spec from = to.downwind(wind, -distance)
+  claim total_share(sand.drifts(wind), from, distance) == sand.brought(to, wind, distance)
+
+  one_drift_from(sand.drifts(wind), from, distance)
+}
+
+proof fn lands_from_upwind(drifts: [Drift], to: Square, near: Square, middle: Square, far: Square) {
+  require every drift in drifts {
+    (drift.to == to)
+      == (drift.from
+        == (if drift.distance == 1 { near } else if drift.distance == 2 { middle } else { far }))
+  }
+
+  claim drifts.sum(it => if it.to == to { it.size } else { 0 })
+    == total_share(drifts, near, 1) + total_share(drifts, middle, 2) + total_share(drifts, far, 3)
+}
+
+proof fn upwind_undoes_downwind(from: Square, to: Square, wind: Wind, distance: Distance) {
+  claim (from.downwind(wind, distance) == to) == (from == to.downwind(wind, -distance))
+}
+
+// A square's sand after a wind is what's brought from the three squares upwind of it.
+pub proof fn sand_comes_from_upwind(sand: Sand, wind: Wind, to: Square) {
+  require sand.blown(wind) returns _
+  claim sand.blown(wind).size_at(to)
+    == sand.brought(to, wind, 1) + sand.brought(to, wind, 2) + sand.brought(to, wind, 3)
+
+  prove every drift in sand.drifts(wind) {
+    (drift.to == to) == (drift.from == to.downwind(wind, -drift.distance))
+  } by {
+    upwind_undoes_downwind(drift.from, to, wind, drift.distance)
+  }
+
+  spec drifts = sand.drifts(wind)
+  spec near = to.downwind(wind, -1)
+  spec middle = to.downwind(wind, -2)
+  spec far = to.downwind(wind, -3)
+  prove sand.blown(wind).size_at(to) == drifts.sum(it => if it.to == to { it.size } else { 0 })
+  prove sand.blown(wind).size_at(to)
+      == total_share(drifts, near, 1)
+        + total_share(drifts, middle, 2)
+        + total_share(drifts, far, 3) by {
+    lands_from_upwind(drifts, to, near, middle, far)
+  }
+
+  prove total_share(drifts, near, 1) == sand.brought(to, wind, 1) by {
+    brought_by_drifts(sand, wind, to, 1)
+  }
+
+  prove total_share(drifts, middle, 2) == sand.brought(to, wind, 2) by {
+    brought_by_drifts(sand, wind, to, 2)
+  }
+
+  prove total_share(drifts, far, 3) == sand.brought(to, wind, 3) by {
+    brought_by_drifts(sand, wind, to, 3)
+  }
+}

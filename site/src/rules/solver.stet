@@ -1,6 +1,7 @@
 // Finds the shortest way to the town, for hints and to set each crossing's par.
 import ./crossing { Crossing, Position }
 import ./grid { Wind }
+import ./scout
 
 // Whether releasing just these winds, in order, gets to the town. A day would only fail to return
 // if a dune's size overflowed.
@@ -27,6 +28,33 @@ pub spec fn can_arrive(crossing: Crossing, position: Position, days: Int) -> Boo
   }
 }
 
+// How many lists of winds get to the town within so many days.
+pub spec fn ways(crossing: Crossing, position: Position, days: Int) -> Int {
+  decreases max(days, 0)
+
+  if crossing.fate(position) == :arrived { return 1 }
+  if days <= 0 { return 0 }
+  Wind.all.sum(wind => {
+    if crossing.allows(position, wind) and crossing.after_day(position, wind) returns _ {
+      ways(crossing, crossing.after_day(position, wind), days - 1)
+    } else {
+      0
+    }
+  })
+}
+
+// Whether no dune's size overflows within so many days, whatever the winds.
+pub spec fn never_overflows(crossing: Crossing, position: Position, days: Int) -> Bool {
+  decreases max(days, 0)
+
+  days <= 0 or every wind: Wind {
+    if crossing.allows(position, wind) {
+      crossing.after_day(position, wind) returns _
+        and never_overflows(crossing, crossing.after_day(position, wind), days - 1)
+    }
+  }
+}
+
 // `can_arrive` overlooks no way, so where it says that there's none, no list of winds will do.
 pub proof fn every_way_counts(crossing: Crossing, position: Position, winds: [Wind], days: Int) {
   require leads_to_town(crossing, position, winds) and winds.size <= days
@@ -47,7 +75,9 @@ pub fn way_within(crossing: Crossing, position: Position, days: Size) -> List<Wi
   claim if result is some(way) { way.size <= days and leads_to_town(crossing, position, way) }
 
   if crossing.fate(position) == :arrived { return [] }
-  if crossing.stages.size - position.stages_done > days { return none }
+
+  // The scout keeps this from ever taking a wrong turn.
+  if scout.count_ways(crossing, position, days) == 0 { return none }
   for wind in Wind.all {
     if not crossing.allows(position, wind) { continue }
     rest = way_within(crossing, crossing.after_day(position, wind), days - 1) else continue
