@@ -1,5 +1,6 @@
 // What has to be true of any tale that's offered to a player.
 import ./grid { Square }
+import ./limits
 import ./solver
 import ./tale { Tale }
 
@@ -11,6 +12,9 @@ pub fn expect_fair(tale: Tale) {
   crossing = tale.crossing
   expect solver.shortest_way(crossing, crossing.outset())?.size == tale.par
   expect not crossing.sand.covers(crossing.start)
+
+  // So a copy of it in the workshop can be kept.
+  expect limits.faults(tale.title, crossing) == []
 
   // The road is unbroken, never crosses itself or an edge, and ends under the town.
   road = crossing.road()

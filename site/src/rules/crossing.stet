@@ -26,6 +26,12 @@ pub fn Stage.is_clear(self, sand: Sand) -> Bool {
   not @path.any(square => sand.covers(square))
 }
 
+pub fn Stage.ends_beside(self, square: Square) -> Bool {
+  claim result == (@path.size > 0 and @path[@path.size - 1].is_beside(square))
+
+  @path.last() is some(camp) and camp.is_beside(square)
+}
+
 pub fn Crossing.outset(self) -> Position {
   Position { sand: @sand, bag: @bag, stages_done: 0, water: @skins }
 }

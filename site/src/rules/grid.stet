@@ -10,6 +10,26 @@ pub type Row = Int where 0 <= it < rows
 // Row 0 is the northernmost.
 pub data Square { column: Column, row: Row }
 
+// Row by row from the north, and each row from the west.
+pub const squares: List<Square> =
+  List.filled_by(columns * rows, i => Square { column: i % columns, row: i / columns })
+
+pub proof fn no_square_is_left_out() {
+  claim every square: Square { squares[square.row * columns + square.column] == square }
+  claim every square: Square { squares.has(square) }
+}
+
+// As players count them, from 1.
+pub fn Square.name(self) -> Text { "({@column + 1}, {@row + 1})" }
+
+// Squares at opposite edges aren't beside each other, since only sand goes round.
+pub fn Square.is_beside(self, other: Square) -> Bool {
+  claim result == ((@column == other.column and (@row == other.row + 1 or @row == other.row - 1))
+    or (@row == other.row and (@column == other.column + 1 or @column == other.column - 1)))
+
+  (@column - other.column).abs() + (@row - other.row).abs() == 1
+}
+
 // A wind is known by where it blows to, and not by where it comes from.
 pub table Wind | dx: Int | dy: Int {
   north        | 0       | -1

@@ -4,7 +4,7 @@ import time { Date }
 import ./bag { Bag }
 import ./chart
 import ./crossing { Crossing }
-import ./grid { Column, Square, Wind, columns, rows }
+import ./grid { Column, Square, Wind, squares }
 import ./journey { Journey }
 import ./sand { DuneSize, Sand }
 import ./solver
@@ -64,7 +64,6 @@ pub fn for_date(date: Date) -> Tale {
 }
 
 fn scattered(edit rng: Rng, sparing: Square) -> Sand {
-  squares = List.filled_by(columns * rows, i => Square { column: i % columns, row: i / columns })
   var sand = Sand {}
   for i, square in rng.sample(squares.filter(it => it != sparing), dune_sizes.size) {
     sand.dunes[square] = dune_sizes[i]

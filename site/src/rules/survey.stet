@@ -8,17 +8,15 @@ pub const bearings: Text =
     + "and rows from 1 in the north to {rows} in the south."
 
 pub fn sentences(crossing: Crossing, now: Position) -> List<Text> {
-  caravan: List<Text> = ["The caravan is at {place(crossing.camp_after(now.stages_done))}."]
+  caravan: List<Text> = ["The caravan is at {crossing.camp_after(now.stages_done).name()}."]
   dunes = in_reading_order(now.sand)
-    .map(((square, size)) => "A dune of size {size} is at {place(square)}.")
+    .map(((square, size)) => "A dune of size {size} is at {square.name()}.")
 
   caravan + stages(crossing, now) + wells(crossing, now) + dunes
 }
 
-fn place(square: Square) -> Text { "({square.column + 1}, {square.row + 1})" }
-
-fn places(squares: [Square]) -> Text {
-  names = squares.map(place)
+pub fn places(squares: [Square]) -> Text {
+  names = squares.map(square => square.name())
   if names.size < 2 { return names.join("") }
   "{names[..names.size - 1].join(", ")} and {names[names.size - 1]}"
 }
@@ -40,7 +38,7 @@ fn wells(crossing: Crossing, now: Position) -> List<Text> {
     well = stage.well else continue
     camp = crossing.camp_after(i + 1)
     state = if now.sand.covers(well) { "buried" } else { "uncovered" }
-    said.push("The well at {place(well)}, beside the camp at {place(camp)}, is {state}.")
+    said.push("The well at {well.name()}, beside the camp at {camp.name()}, is {state}.")
   }
 
   said
