@@ -63,6 +63,7 @@ view Heading() {
       match game.tale.id {
         :chapter(number) => "Crossing {number} of {chapters.size}"
         :mirage(date) => "{locale.date(date, style: :long)}"
+        :made(_) => "Your crossing"
       }
     </p>
     <h2>{game.tale.title}</h2>

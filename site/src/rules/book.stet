@@ -10,13 +10,14 @@ pub fn find(id: TaleId) -> Tale? {
   match id {
     :chapter(_) => chapters.first_where(tale => tale.id == id)
     :mirage(date) => mirage.for_date(date)
+    :made(_) => none  // Only the player's own shelf has these.
   }
 }
 
 pub fn after(id: TaleId) -> Tale? {
   match id {
     :chapter(number) => find(:chapter(number + 1))
-    :mirage(_) => none
+    :mirage(_) | :made(_) => none
   }
 }
 

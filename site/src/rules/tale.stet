@@ -3,14 +3,15 @@ import json { Json }
 import time { Date }
 import ./crossing { Crossing }
 
-// Chapters are numbered from 1.
-pub type TaleId = chapter(Int) | mirage(Date)
+// Chapters are numbered from 1. A player's own crossing is known by its code, and not its title.
+pub type TaleId = chapter(Int) | mirage(Date) | made(Text)
 pub TaleId is Json
 
 pub fn TaleId.key(self) -> Text {
   match self {
     :chapter(number) => "chapter {number}"
     :mirage(date) => "mirage {date}"
+    :made(code) => "made {code}"
   }
 }
 
