@@ -4,6 +4,7 @@ import site
 import ./rules/chapters { chapters }
 import ./state/game
 import ./state/saved
+import ./state/shelf
 import ./state/sound
 import ./views/commands
 import ./views/contents { Contents }
@@ -11,15 +12,21 @@ import ./views/controls { Controls }
 import ./views/desert { Desert }
 import ./views/ending { Ending }
 import ./views/help { Help }
+import ./views/invitation { Invitation }
 import ./views/survey { Survey }
 
 const config = site.Config { wasm: ["site/src/rules/bits"] }
 
 // No handler can go round these, and write over a journey or a record in some other way.
-claim never uses Storage.set except [saved.shelve, saved.keep, sound.toggle]
+claim never uses Storage.set except [saved.shelve, saved.keep, shelf.put, shelf.save_again, sound.toggle]
 
 var shows_contents = false
 var shows_help = false
+
+fn close_dialogs() {
+  @shows_contents = false
+  @shows_help = false
+}
 
 view Page() {
   <div class="page" on.keydown={commands.hear(event)}>
@@ -35,6 +42,7 @@ view Page() {
     </main>
     if @shows_help { <Help on.close={@shows_help = false}/> }
     if @shows_contents { <Contents on.close={@shows_contents = false}/> }
+    <Invitation on.open={close_dialogs()}/>
   </div>
 }
 

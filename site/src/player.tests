@@ -1,9 +1,11 @@
 // What the page tests do and see.
 import test_tabs { BrowserTab, TestColor, css, open_blank_tab, wait }
+import ./rules/crossing { Crossing }
+import ./rules/link
 
 // Every frame is really painted, so the tests ask for few of them.
-pub fn open_game(time_zone: Str = "UTC", has_touch: Bool = false) -> BrowserTab {
-  tab = open_blank_tab()
+pub fn open_game(time_zone: Str = "UTC", has_touch: Bool = false, browser: Str = "tab") -> BrowserTab {
+  tab = open_blank_tab(browser)
   tab.set_frame_rate(4)
   tab.set_time_zone(time_zone)
   if has_touch { tab.add_touch_screen() }
@@ -14,6 +16,27 @@ pub fn open_game(time_zone: Str = "UTC", has_touch: Bool = false) -> BrowserTab 
 pub fn choose(tab: BrowserTab, title: Str) {
   tab.click("Crossings")
   tab.click(css("dialog strong", text: title))
+}
+
+pub fn link_to(title: Str, crossing: Crossing) -> Text { "/#{link.write(title, crossing)}" }
+
+pub fn open_title(tab: BrowserTab) -> Text { tab.texts(css("hgroup h2")).join("") }
+
+// Each row under "Your crossings", with its stars.
+pub fn yours(tab: BrowserTab) -> List<Text> {
+  tab.click("Crossings")
+  rows = List.filled_by(tab.count(css("#yours li")), i => {
+    row = "#yours li:nth-child({i + 1})"
+    words = tab.texts(css("{row} :is(strong, small, .used)")).join(", ")
+    "{words}, {tab.count(css("{row} .earned"))} stars"
+  })
+
+  tab.click("Close")
+  rows
+}
+
+pub fn all_stored(tab: BrowserTab) -> Map<Text, Text?> {
+  Map.of(tab.stored_keys(:local), key => (key, tab.stored(:local, key)))
 }
 
 // Releases each wind in a list such as "north east", and waits for the last day to end.

@@ -6,8 +6,10 @@ import ../rules/chapters { chapters }
 import ../rules/grid { Wind }
 import ../rules/hoopoe { Advice }
 import ../rules/journey { Day, Journey }
-import ../rules/tale { Tale }
+import ../rules/made { Made }
+import ../rules/tale { Tale, TaleId }
 import ./saved
+import ./shelf
 import ./sound
 
 pub var tale = chapters[0]
@@ -43,7 +45,7 @@ tested claim if @acting is some(playback) { @journey.days.last() == playback.day
 
 task resume {
   bookmark = copy saved.bookmark
-  found = book.find(bookmark.tale)
+  found = find(bookmark.tale)
   if found is some(marked) and not bookmark.winds.is_empty() {
     open(marked, bookmark.winds)
 
@@ -53,6 +55,19 @@ task resume {
     first = found else chapters[0]
     open(first, saved.winds_on(first.id))
   }
+}
+
+pub fn find(id: TaleId) -> Tale? {
+  claim if result is some(found) { found.id == id }
+
+  if id is :made(_) { shelf.find(id)?.tale() } else { book.find(id) }
+}
+
+// Adds a crossing to the player's own, or renames the one that's the same, and opens it.
+pub fn adopt(made: Made) {
+  shelf.put(made)
+  open(made.tale(), saved.winds_on(made.id()))
+  settle()
 }
 
 // Choosing the crossing that's open changes nothing, unless another tab has played it since.
@@ -112,6 +127,7 @@ action act_out(day: Day) {
 
 // Follows each change that the player makes to the journey.
 fn settle() {
+  shelf.save_again(@tale.id)
   saved.keep(@tale.id, @journey)
   @aimed = none
   @advice = none

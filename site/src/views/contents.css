@@ -30,5 +30,8 @@ button {
 button:hover { background: var(--accent); }
 button[aria-current] { border-color: var(--gold); }
 small { color: var(--gold); }
-strong { grid-column: span 2; font-weight: 500; }
+strong { grid-column: span 2; font-weight: 500; overflow-wrap: anywhere; }
 .used { grid-column: span 2; color: var(--water); font-size: 0.85rem; }
+
+section { display: grid; gap: 0.5rem; }
+h3 { margin: 0; color: var(--gold); font-size: 1.15rem; }

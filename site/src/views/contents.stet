@@ -8,6 +8,7 @@ import ../rules/mirage
 import ../rules/tale { TaleId, stars_for }
 import ../state/game
 import ../state/saved
+import ../state/shelf
 import ./overlay { Overlay }
 import ./stars { Stars }
 
@@ -28,6 +29,11 @@ pub view Contents(on.close) {
     </p>
     if saved.has_unsaved {
       <p id="unsaved">"This browser wouldn't save every journey, so a reload will lose some."</p>
+    }
+    if shelf.has_unsaved {
+      <p id="unkept">
+        "This browser wouldn't save all of your crossings, so a reload will lose some."
+      </p>
     }
     <ol>
       for i, tale in chapters key i {
@@ -52,7 +58,36 @@ pub view Contents(on.close) {
         }
       </ul>
     }
+    <Yours used={@used} on.choose={on.close()}/>
   </Overlay>
+}
+
+view Yours(used: Map<TaleId, Int>, on.choose) {
+  var crossings = shelf.newest_first()
+  live other_tabs = storage.watch(shelf.prefix, on.outside_change: @crossings = shelf.newest_first())
+
+  <section id="yours" aria-labelledby="yours-title">
+    <h3 id="yours-title">"Your crossings"</h3>
+    if @crossings.is_empty() {
+      <p>"Those that you make, or that a friend sends you, will be here."</p>
+    } else {
+      <ul>
+        for made in @crossings key made.id().key() {
+          id = made.id()
+          <li>
+            <Choice
+              id={id}
+              title={made.title}
+              caption="par {made.par}"
+              stars={stars_earned(id, made.par)}
+              used={used.get(id)}
+              on.choose={on.choose()}
+            />
+          </li>
+        }
+      </ul>
+    }
+  </section>
 }
 
 // There may be hundreds of these, so a desert isn't searched for until it's chosen, and empty
@@ -73,8 +108,9 @@ view Mirage(date: Date, is_today: Bool = false, used: Int?, on.choose) {
 view Choice(id: TaleId, title: Str, caption: Str, stars: Int?, used: Int?, on.choose) {
   live is_open = id == game.tale.id
 
+  // Another tab may just have removed it.
   fn choose() {
-    game.begin(book.find(id) else panic("the list has only tales that are in the book"))
+    if game.find(id) is some(chosen) { game.begin(chosen) }
     on.choose()
   }
 

@@ -1,0 +1,93 @@
+// Opening a link, and playing the crossing that it brings.
+import test_tabs { css }
+import ./player { all_stored, blow, choose, link_to, open_game, open_title, supplies, yours }
+import ./rules/bag { Bag }
+import ./rules/chapters { chapters }
+import ./rules/crossing { Crossing }
+import ./rules/examples { at, salt_road }
+
+with test_tabs
+
+test "a link adds its crossing and opens it, once, and then resumes it under the player's title" {
+  set_time_limit(120s)
+  tab = open_game()
+  tab.click("How to play")
+  tab.visit(link_to("Mine", salt_road))
+  expect open_title(tab) == "Mine" and supplies(tab) == ["3 of 3", "0 of 3", "0 · par 4"]
+  expect tab.address() == "/" and tab.count(css("dialog")) == 0
+  blow(tab, "north north")
+  choose(tab, "The First Knot")
+  tab.reload()
+  expect open_title(tab) == "The First Knot"
+
+  tab.visit(link_to("Theirs", salt_road))
+  expect open_title(tab) == "Mine" and supplies(tab) == ["1 of 3", "1 of 3", "2 · par 4"]
+  tab.reload()
+  expect open_title(tab) == "Mine" and supplies(tab) == ["1 of 3", "1 of 3", "2 · par 4"]
+  expect yours(tab) == ["par 4, Mine, 2 winds used, 0 stars"]
+}
+
+test "a link that starts the page opens over the bookmark, whose journey is kept" {
+  set_time_limit(120s)
+  first = open_game()
+  choose(first, "The Last Wind")
+  blow(first, "west west")
+  second = test_tabs.open_tab(link_to("Salt", salt_road))
+  expect open_title(second) == "Salt" and supplies(second)[2] == "0 · par 4"
+  second.reload()
+  expect open_title(second) == "Salt"
+  choose(second, "The Last Wind")
+  expect supplies(second)[2] == "2 · par 10"
+}
+
+test "a link that's cut short, breaks a limit or can't be crossed is refused, and changes nothing" {
+  set_time_limit(180s)
+  whole = link_to("Sel & sable #1 <é> 100% 🐪", salt_road)
+  var towering = copy salt_road
+  towering.sand.dunes[at(3, 1)] = 10
+  gusty = Crossing { ..salt_road, bag: Bag { ..salt_road.bag, north: 4 } }
+
+  tab = open_game()
+  choose(tab, "The Last Wind")
+  blow(tab, "west west")
+  before = all_stored(tab)
+  for (address, reason) in [
+    (whole[..whole.size - 1], "The link has been cut short."),
+    (whole[..whole.size / 2], "The link has been cut short."),
+    (whole.replace("WzQ3", "WzU3"), "The link has been damaged on its way."),
+    (link_to("A", Crossing { ..salt_road, skins: 2 }), "Its desert can't be crossed."),
+    (link_to("A", gusty), "There have to be 0 to 3 of each wind."),
+    (link_to("A", towering), "A dune's size has to be 1 to 9: see (3, 1)."),
+  ] {
+    // One tab has the page open already, and the other loads it afresh.
+    tab.visit(address)
+    for each_tab in [tab, test_tabs.open_tab(address)] {
+      expect each_tab.texts(css("#refusal p")) == [reason]
+      each_tab.click("Close")
+      expect open_title(each_tab) == "The Last Wind" and supplies(each_tab)[2] == "2 · par 10"
+      expect yours(each_tab) == [] and all_stored(each_tab) == before
+      if each_tab != tab { each_tab.close() }
+    }
+  }
+
+  tab.reload()
+  expect tab.count(css("dialog")) == 0
+}
+
+test "a chapter's exact copy has forecasts, hints and Undo, and its own journey and stars" {
+  set_time_limit(120s)
+  tab = open_game()
+  blow(tab, "east")
+  tab.visit(link_to("The First Knot", chapters[0].crossing))
+  expect supplies(tab)[2] == "0 · par 3"
+  tab.click("Hint")
+  expect tab.texts(css(".aimed strong")) == ["north"] and tab.is_visible("The way will be clear.")
+  blow(tab, "west")
+  tab.click("Undo")
+  blow(tab, "north south east")
+  tab.click("All crossings")
+  expect tab.texts(css("#total")) == ["You have 0 of 36 stars."]
+  expect tab.texts(css("dialog .used")) == ["1 wind used"]
+  tab.click("Close")
+  expect yours(tab) == ["par 3, The First Knot, 3 stars"]
+}
