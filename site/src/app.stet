@@ -1,7 +1,9 @@
 import icons { Icon }
 import locale
 import site
+import widgets/dialog
 import ./rules/chapters { chapters }
+import ./state/copying { BrowserCopier, Copier }
 import ./state/game
 import ./state/saved
 import ./state/shelf
@@ -17,8 +19,12 @@ import ./views/survey { Survey }
 
 const config = site.Config { wasm: ["site/src/rules/bits"] }
 
+with Copier = BrowserCopier {}
+
 // No handler can go round these, and write over a journey or a record in some other way.
-claim never uses Storage.set except [saved.shelve, saved.keep, shelf.put, shelf.save_again, sound.toggle]
+claim never uses Storage.set except [saved.shelve, saved.keep, saved.forget, shelf.put, shelf.save_again, shelf.remove, sound.toggle]
+claim never uses saved.forget except [game.ask_to_remove]
+claim never uses shelf.remove except [game.ask_to_remove]
 
 var shows_contents = false
 var shows_help = false
@@ -43,6 +49,7 @@ view Page() {
     if @shows_help { <Help on.close={@shows_help = false}/> }
     if @shows_contents { <Contents on.close={@shows_contents = false}/> }
     <Invitation on.open={close_dialogs()}/>
+    <dialog.ConfirmDialog/>
   </div>
 }
 

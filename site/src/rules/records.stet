@@ -45,3 +45,10 @@ pub fn Records.note(edit self, tale: TaleId, journey: Journey) {
   winds = journey.days.size
   @fewest_winds[tale.key()] = min(winds, @best(tale) else winds)
 }
+
+pub fn Records.forget(edit self, tale: TaleId) {
+  claim @best(tale) is none
+  claim every other: TaleId { other == tale or @best(other) == (old self).best(other) }
+
+  _ = @fewest_winds.swap_remove(tale.key())
+}

@@ -1,5 +1,7 @@
 // The crossing that's being played.
 import extra/undo
+import storage
+import widgets/dialog
 import ../picture/playback { Playback }
 import ../rules/book
 import ../rules/chapters { chapters }
@@ -70,6 +72,31 @@ pub fn adopt(made: Made) {
   settle()
 }
 
+pub fn ask_to_remove(made: Made) {
+  claim before saved.forget(_) { dialog.confirm returned true }
+  claim before shelf.remove(_) { dialog.confirm returned true }
+
+  (id, question) = (made.id(), "Remove “{made.title}”?")
+  detail = "Its journey and its stars will go with it."
+  if not await dialog.confirm(question, detail, accept: "Remove", is_destructive: true) { return }
+  saved.forget(id)
+  shelf.remove(id)
+  if id == @tale.id { begin(chapters[0]) }
+}
+
+live other_tabs = storage.watch(shelf.prefix, on.outside_change: follow_shelf())
+
+// Another tab may have renamed the open crossing, or removed it.
+fn follow_shelf() {
+  if @tale.id is not :made(_) { return }
+  if find(@tale.id) is some(found) {
+    @tale = found
+  } else {
+    open(chapters[0], saved.winds_on(chapters[0].id))
+    fall_still()
+  }
+}
+
 // Choosing the crossing that's open changes nothing, unless another tab has played it since.
 pub fn begin(chosen: Tale) {
   winds = saved.winds_on(chosen.id)
@@ -128,7 +155,13 @@ action act_out(day: Day) {
 // Follows each change that the player makes to the journey.
 fn settle() {
   shelf.save_again(@tale.id)
-  saved.keep(@tale.id, @journey)
+
+  // A tab that hasn't heard of a removal mustn't bring back the journey or the record.
+  if not shelf.has_lost(@tale.id) { saved.keep(@tale.id, @journey) }
+  fall_still()
+}
+
+fn fall_still() {
   @aimed = none
   @advice = none
   sound.hush()

@@ -61,7 +61,10 @@ pub fn shelve(tale: TaleId, journey: Journey) {
   // No other crossing's journey is written, and no record.
   claim before Storage.set(_, key, _) { key == journey_key(tale) }
 
-  winds = journey.winds_to_resume()
+  save_winds(tale, journey.winds_to_resume())
+}
+
+fn save_winds(tale: TaleId, winds: [Wind]) {
   text = if winds.is_empty() { none } else { json.encode(Bookmark { tale, winds }) }
   if Storage.set(:local, journey_key(tale), text) {
     _ = @unsaved.swap_remove(tale)
@@ -74,4 +77,11 @@ pub fn keep(tale: TaleId, journey: Journey) {
   if journey.fate() == :arrived { @records.change(it => it.note(tale, journey)) }
   shelve(tale, journey)
   @bookmark_slot.set(Bookmark { tale, winds: journey.winds() })
+}
+
+// Nothing is left from which its journey or its record could come back.
+pub fn forget(tale: TaleId) {
+  @records.change(it => it.forget(tale))
+  save_winds(tale, [])
+  if @bookmark.tale == tale { @bookmark_slot.set(Bookmark {}) }
 }

@@ -13,12 +13,13 @@ pub const prefix = "crossing "
 
 fn key_for(id: TaleId) -> Text { prefix + id.key() }
 
-// What the browser wouldn't save, by key, still lasts until the page is closed.
-var unsaved = Map<Text, Entry>()
+// What the browser wouldn't save, by key, still lasts until the page is closed. A removal is none.
+var unsaved = Map<Text, Entry?>()
 pub live has_unsaved = not @unsaved.is_empty()
 
 fn entry_at(key: Str) -> Entry? {
-  @unsaved.get(key) else json.try_decode<Entry>(try Storage.get(:local, key))
+  if @unsaved.get(key) is some(entry) { return entry }
+  json.try_decode<Entry>(try Storage.get(:local, key))
 }
 
 fn entries() -> List<(Text, Entry)> {
@@ -57,14 +58,24 @@ pub fn put(made: Made) {
 // Only damage could make a rank so high that there's no next one.
 fn next_rank() -> Int { entries().filter_map(((_, entry)) => entry.rank.checked_add(1)).max() else 1 }
 
-fn save(key: Str, entry: Entry) {
-  if Storage.set(:local, key, json.encode(entry)) {
+fn save(key: Str, entry: Entry?) {
+  if Storage.set(:local, key, entry.map(it => json.encode(it))) {
     _ = @unsaved.swap_remove(key)
   } else {
     @unsaved[key] = entry
   }
 }
 
+pub fn remove(id: TaleId) {
+  claim before Storage.set(_, key, _) { key == key_for(id) }
+
+  save(key_for(id), none)
+}
+
+pub fn has_lost(id: TaleId) -> Bool { id is :made(_) and entry_at(key_for(id)) is none }
+
 pub fn save_again(id: TaleId) {
+  claim before Storage.set(_, key, _) { key == key_for(id) }
+
   if copy @unsaved.get(key_for(id)) is some(entry) { save(key_for(id), entry) }
 }

@@ -11,7 +11,7 @@ ol, ul {
 
 li { display: grid; margin: 0; }
 
-button {
+.plain {
   display: grid;
   grid-template-columns: 1fr auto;
   align-content: start;
@@ -27,11 +27,15 @@ button {
   white-space: normal;
 }
 
-button:hover { background: var(--accent); }
-button[aria-current] { border-color: var(--gold); }
+.plain:hover { background: var(--accent); }
+.plain[aria-current] { border-color: var(--gold); }
 small { color: var(--gold); }
 strong { grid-column: span 2; font-weight: 500; overflow-wrap: anywhere; }
 .used { grid-column: span 2; color: var(--water); font-size: 0.85rem; }
 
 section { display: grid; gap: 0.5rem; }
 h3 { margin: 0; color: var(--gold); font-size: 1.15rem; }
+section ul { grid-template-columns: repeat(auto-fill, minmax(min(15rem, 100%), 1fr)); }
+section li { align-content: start; gap: 0.2rem; }
+section li p { font-size: 0.85rem; }
+textarea { max-height: 6rem; font-size: 0.8rem; word-break: break-all; }

@@ -1,11 +1,16 @@
 // The list of tales, with the stars that each has earned, and the winds used on its journey.
+import browser
+import icons { Icon }
 import locale
 import storage
 import time { Date }
 import ../rules/book
 import ../rules/chapters { chapters }
+import ../rules/link
+import ../rules/made { Made }
 import ../rules/mirage
 import ../rules/tale { TaleId, stars_for }
+import ../state/copying { Copier }
 import ../state/game
 import ../state/saved
 import ../state/shelf
@@ -66,28 +71,63 @@ view Yours(used: Map<TaleId, Int>, on.choose) {
   var crossings = shelf.newest_first()
   live other_tabs = storage.watch(shelf.prefix, on.outside_change: @crossings = shelf.newest_first())
 
-  <section id="yours" aria-labelledby="yours-title">
+  action remove(made: Made) {
+    skip if running
+
+    await game.ask_to_remove(made)
+    @crossings = shelf.newest_first()
+  }
+
+  <section id="yours" aria-labelledby="yours-title" tabindex="-1">
     <h3 id="yours-title">"Your crossings"</h3>
     if @crossings.is_empty() {
       <p>"Those that you make, or that a friend sends you, will be here."</p>
     } else {
       <ul>
         for made in @crossings key made.id().key() {
-          id = made.id()
-          <li>
-            <Choice
-              id={id}
-              title={made.title}
-              caption="par {made.par}"
-              stars={stars_earned(id, made.par)}
-              used={used.get(id)}
-              on.choose={on.choose()}
-            />
-          </li>
+          <Own
+            made={made}
+            used={used.get(made.id())}
+            on.choose={on.choose()}
+            on.remove={remove(made)}
+          />
         }
       </ul>
     }
   </section>
+}
+
+view Own(made: Made, used: Int?, on.choose, on.remove) {
+  // This is none until the player has asked for the link.
+  var was_copied: Bool? = none
+  var origin = window.origin
+  live address = "{@origin}/#{link.write(made.title, made.crossing)}"
+
+  <li>
+    <Choice
+      id={made.id()}
+      title={made.title}
+      caption="par {made.par}"
+      stars={stars_earned(made.id(), made.par)}
+      used={used}
+      on.choose={on.choose()}
+    />
+    <div class="row" role="group" aria-label={made.title}>
+      <button class="ghost small" on.click={@was_copied = (await Copier.put(@address)) is :copied}>
+        <Icon name={icons.link}/>"Copy link"
+      </button>
+      <button class="ghost small" on.click={on.remove()}>
+        <Icon name={icons.trash_2}/>"Remove"
+      </button>
+    </div>
+    <p role="status">
+      if @was_copied == true { "The link is copied." }
+      if @was_copied == false { "This browser wouldn't copy the link, so here it is." }
+    </p>
+    if @was_copied == false {
+      <textarea aria-label="Link" readonly autofocus value={@address} on.mount={element.select()}></textarea>
+    }
+  </li>
 }
 
 // There may be hundreds of these, so a desert isn't searched for until it's chosen, and empty

@@ -1,0 +1,12 @@
+// The clipboard is behind a port of the page's own, so that a test can have it refuse.
+pub port Copier {
+  put(text: Str) within 5s -> copied | refused
+}
+
+pub data BrowserCopier {}
+
+pub BrowserCopier is Copier {
+  fn put(self, text: Str) -> Copier.put {
+    if await Clipboard.write(text) { :copied } else { :refused }
+  }
+}
