@@ -1,7 +1,9 @@
+import json { Json }
 import ./grid { Wind }
 
 // How many of each wind the guide still carries.
 pub data Bag { north: Size, east: Size, south: Size, west: Size }
+pub Bag is Json
 
 pub fn Bag.count(self, wind: Wind) -> Size {
   match wind {
@@ -14,6 +16,17 @@ pub fn Bag.count(self, wind: Wind) -> Size {
 
 pub fn Bag.has(self, wind: Wind) -> Bool { @count(wind) > 0 }
 pub fn Bag.total(self) -> Int { @north + @east + @south + @west }
+
+pub fn Bag.with_count(self, wind: Wind, count: Size) -> Bag {
+  claim every other: Wind { result.count(other) == if other == wind { count } else { @count(other) } }
+
+  match wind {
+    :north => Bag { ..self, north: count }
+    :east => Bag { ..self, east: count }
+    :south => Bag { ..self, south: count }
+    :west => Bag { ..self, west: count }
+  }
+}
 
 pub fn Bag.without(self, wind: Wind) -> Bag {
   proved require @has(wind)

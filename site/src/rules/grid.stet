@@ -9,6 +9,7 @@ pub type Row = Int where 0 <= it < rows
 
 // Row 0 is the northernmost.
 pub data Square { column: Column, row: Row }
+pub Square is Json
 
 // Row by row from the north, and each row from the west.
 pub const squares: List<Square> =

@@ -107,7 +107,7 @@ fn unless(is_sound: Bool, limit: Limit, blamed: [Square] = []) -> Fault? {
   if is_sound { none } else { Fault { limit, squares: blamed } }
 }
 
-fn wherever(limit: Limit, is_to_blame: fn(Square) -> Bool) -> Fault? {
+pub fn wherever(limit: Limit, is_to_blame: fn(Square) -> Bool) -> Fault? {
   claim (result is none) == every square: Square { not is_to_blame(square) }
   claim if result is some(found) { found.limit == limit }
 

@@ -1,4 +1,5 @@
 // The dunes, and what a wind does to them.
+import json { Json }
 import ./grid { Square, Wind }
 
 pub type DuneSize = Int where it >= 1
@@ -6,6 +7,7 @@ pub type Distance = Int where 1 <= it <= 3
 
 // A square holds one dune at most.
 pub data Sand { dunes: Map<Square, DuneSize> = Map() }
+pub Sand is Json
 
 // One dune's part in one wind.
 pub data Drift { from: Square, to: Square, size: DuneSize, distance: Distance }

@@ -9,10 +9,11 @@ pub const bearings: Text =
 
 pub fn sentences(crossing: Crossing, now: Position) -> List<Text> {
   caravan: List<Text> = ["The caravan is at {crossing.camp_after(now.stages_done).name()}."]
-  dunes = in_reading_order(now.sand)
-    .map(((square, size)) => "A dune of size {size} is at {square.name()}.")
+  caravan + stages(crossing, now) + wells(crossing, now) + dunes(now.sand)
+}
 
-  caravan + stages(crossing, now) + wells(crossing, now) + dunes
+pub fn dunes(sand: Sand) -> List<Text> {
+  in_reading_order(sand).map(((square, size)) => "A dune of size {size} is at {square.name()}.")
 }
 
 pub fn places(squares: [Square]) -> Text {
