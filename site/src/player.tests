@@ -4,7 +4,11 @@ import ./rules/crossing { Crossing }
 import ./rules/link
 
 // Every frame is really painted, so the tests ask for few of them.
-pub fn open_game(time_zone: Str = "UTC", has_touch: Bool = false, browser: Str = "tab") -> BrowserTab {
+pub fn open_game(
+  time_zone: Str = "UTC",
+  has_touch: Bool = false,
+  browser: Str = "tab",
+) -> BrowserTab {
   tab = open_blank_tab(browser)
   tab.set_frame_rate(4)
   tab.set_time_zone(time_zone)

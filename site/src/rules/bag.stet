@@ -18,7 +18,9 @@ pub fn Bag.has(self, wind: Wind) -> Bool { @count(wind) > 0 }
 pub fn Bag.total(self) -> Int { @north + @east + @south + @west }
 
 pub fn Bag.with_count(self, wind: Wind, count: Size) -> Bag {
-  claim every other: Wind { result.count(other) == if other == wind { count } else { @count(other) } }
+  claim every other: Wind {
+    result.count(other) == if other == wind { count } else { @count(other) }
+  }
 
   match wind {
     :north => Bag { ..self, north: count }

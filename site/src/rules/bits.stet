@@ -69,7 +69,9 @@ export fn count_ways(trail: Trail, camp: Camp, days: Size) -> Size {
   var ways: Size = 0
   for wind in Wind.all {
     // allow(deep-input): each day uses up one of the bag's few winds.
-    if camp.bag.has(wind) { ways += count_ways(trail, trail.after_day(camp, wind), days - 1) }
+    if camp.bag.has(wind) {
+      ways += count_ways(trail, trail.after_day(camp, wind), days - 1)
+    }
   }
 
   ways

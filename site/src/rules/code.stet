@@ -43,7 +43,10 @@ fn crossing_of(plan: Plan) -> Crossing {
   (start, stages, dunes, (north, east, south, west), skins) = plan
   Crossing {
     start: square_at(start),
-    stages: stages.map(((path, well)) => Stage { path: path.map(square_at), well: well.map(square_at) }),
+    stages: stages.map(((path, well)) => Stage {
+      path: path.map(square_at),
+      well: well.map(square_at),
+    }),
     sand: Sand { dunes: Map.of(dunes, ((place, size)) => (square_at(place), size)) },
     bag: Bag { north, east, south, west },
     skins,
@@ -67,7 +70,10 @@ proof fn plan_loses_nothing(crossing: Crossing) {
   spec found = crossing_of(plan_of(crossing))
   grid.no_square_is_left_out()
   prove found.stages == crossing.stages
-  prove every square: Square { found.sand.dunes.get(square) == crossing.sand.dunes.get(square) }
+  prove every square: Square {
+    found.sand.dunes.get(square) == crossing.sand.dunes.get(square)
+  }
+
   prove found.sand == crossing.sand
 }
 
@@ -86,7 +92,9 @@ pub proof fn codes_differ(a: Crossing, b: Crossing) {
   reads_back(a)
   reads_back(b)
   prove if write(a) == write(b) and read(write(a)) is some(found) {
-    found == a and found == b and every square: Square { a.sand.dunes.get(square) == b.sand.dunes.get(square) }
+    found == a
+      and found == b
+      and every square: Square { a.sand.dunes.get(square) == b.sand.dunes.get(square) }
   }
 }
 
@@ -95,8 +103,10 @@ proof fn lists_the_same_dunes(places: [Square], a: Sand, b: Sand) {
   claim dunes_among(places, a) == dunes_among(places, b)
 
   prove every square in places {
-    a.dunes.get(square).map(size => (place_of(square), size)) == b.dunes.get(square).map(size => (place_of(square), size))
+    a.dunes.get(square).map(size => (place_of(square), size))
+      == b.dunes.get(square).map(size => (place_of(square), size))
   }
+
   if places.size > 0 { lists_the_same_dunes(places[..places.size - 1], a, b) }
 }
 

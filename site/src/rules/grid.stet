@@ -25,8 +25,9 @@ pub fn Square.name(self) -> Text { "({@column + 1}, {@row + 1})" }
 
 // Squares at opposite edges aren't beside each other, since only sand goes round.
 pub fn Square.is_beside(self, other: Square) -> Bool {
-  claim result == ((@column == other.column and (@row == other.row + 1 or @row == other.row - 1))
-    or (@row == other.row and (@column == other.column + 1 or @column == other.column - 1)))
+  claim result
+    == ((@column == other.column and (@row == other.row + 1 or @row == other.row - 1))
+      or (@row == other.row and (@column == other.column + 1 or @column == other.column - 1)))
 
   (@column - other.column).abs() + (@row - other.row).abs() == 1
 }

@@ -19,9 +19,13 @@ pub spec fn is_par(crossing: Crossing, par: Int) -> Bool {
 pub type Unfit = breaks(List<Fault>) | impassable
 
 pub fn Made.new(title: Str, crossing: Crossing) -> Made {
-  claim if succeeds { result.title == unicode.trim(title) and identical(result.crossing, crossing) }
-  claim succeeds == (limits.are_kept(unicode.trim(title), crossing)
-    and can_arrive(crossing, crossing.outset(), crossing.bag.total()))
+  claim if succeeds {
+    result.title == unicode.trim(title) and identical(result.crossing, crossing)
+  }
+
+  claim succeeds
+    == (limits.are_kept(unicode.trim(title), crossing)
+      and can_arrive(crossing, crossing.outset(), crossing.bag.total()))
 
   trimmed = unicode.trim(title)
   faults = limits.faults(trimmed, crossing)

@@ -1,6 +1,6 @@
 // The crossing that's being played.
-import extra/undo
 import storage
+import extra/undo
 import widgets/dialog
 import ../picture/playback { Playback }
 import ../rules/book

@@ -56,7 +56,9 @@ pub fn put(made: Made) {
 }
 
 // Only damage could make a rank so high that there's no next one.
-fn next_rank() -> Int { entries().filter_map(((_, entry)) => entry.rank.checked_add(1)).max() else 1 }
+fn next_rank() -> Int {
+  entries().filter_map(((_, entry)) => entry.rank.checked_add(1)).max() else 1
+}
 
 fn save(key: Str, entry: Entry?) {
   if Storage.set(:local, key, entry.map(it => json.encode(it))) {
