@@ -8,6 +8,9 @@ import ./state/game
 import ./state/saved
 import ./state/shelf
 import ./state/sound
+import ./state/workshop
+import ./views/bench { Bench }
+import ./views/board { Board }
 import ./views/commands
 import ./views/contents { Contents }
 import ./views/controls { Controls }
@@ -22,35 +25,68 @@ const config = site.Config { wasm: ["site/src/rules/bits"] }
 with Copier = BrowserCopier {}
 
 // No handler can go round these, and write over a journey or a record in some other way.
-claim never uses Storage.set except [saved.shelve, saved.keep, saved.forget, shelf.put, shelf.save_again, shelf.remove, sound.toggle]
+claim never uses Storage.set except [
+  saved.shelve,
+  saved.keep,
+  saved.forget,
+  shelf.put,
+  shelf.save_again,
+  shelf.remove,
+  sound.toggle,
+  workshop.enter,
+  workshop.leave,
+  workshop.start,
+  workshop.revise,
+  workshop.take_back,
+]
+
 claim never uses saved.forget except [game.ask_to_remove]
 claim never uses shelf.remove except [game.ask_to_remove]
 
 var shows_contents = false
 var shows_help = false
 
-fn close_dialogs() {
+fn show_game() {
+  workshop.leave()
   @shows_contents = false
   @shows_help = false
 }
 
 view Page() {
-  <div class="page" on.keydown={commands.hear(event)}>
+  <div
+    class="page"
+    on.keydown={if workshop.is_open { board.hear(event) } else { commands.hear(event) }}
+  >
     <Header/>
-    <main>
-      <Heading/>
-      <div class="frame">
-        <Desert/>
-        <Survey/>
-        if game.acting is none { <Ending on.browse={@shows_contents = true}/> }
-      </div>
-      <div class="controls"><Controls/></div>
-    </main>
+    if workshop.is_open { <Workshop/> } else { <Game/> }
     if @shows_help { <Help on.close={@shows_help = false}/> }
     if @shows_contents { <Contents on.close={@shows_contents = false}/> }
-    <Invitation on.open={close_dialogs()}/>
+    <Invitation on.open={show_game()}/>
     <dialog.ConfirmDialog/>
   </div>
+}
+
+view Game() {
+  <main>
+    <Heading/>
+    <div class="frame">
+      <Desert/>
+      <Survey/>
+      if game.acting is none { <Ending on.browse={@shows_contents = true}/> }
+    </div>
+    <div class="controls"><Controls/></div>
+  </main>
+}
+
+view Workshop() {
+  <main>
+    <hgroup><h2>"The workshop"</h2></hgroup>
+    <div class="frame">
+      <Board/>
+      <Survey/>
+    </div>
+    <div class="controls"><Bench/></div>
+  </main>
 }
 
 view Header() {

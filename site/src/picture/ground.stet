@@ -43,7 +43,10 @@ fn paint_ripples_and_scrub(pen: Pen) {
 
 pub fn paint_road(pen: Pen, crossing: Crossing) {
   squares = crossing.road().map(center)
-  road = [point(squares[0].x, height)] + squares + [point(center(crossing.gate()).x, horizon)]
+  var road = [point(squares[0].x, height)] + squares
+
+  // A draft's road may stop short of the town.
+  if crossing.gate().row == 0 { road.push(point(center(crossing.gate()).x, horizon)) }
   pen.line_cap = :butt
   line(pen, "#d8b584", 28, road)
   line(pen, "#fff4da", 22, road)

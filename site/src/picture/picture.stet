@@ -1,6 +1,8 @@
 // Paints the whole picture, from the back to the front.
 import browser
 import ../rules/crossing { Crossing }
+import ../rules/draft { Draft }
+import ../rules/grid { Square }
 import ../rules/journey { Day, Journey }
 import ./brush { Pen, below_horizon }
 import ./caravan
@@ -32,6 +34,26 @@ pub fn paint(pen: Pen, journey: Journey, playback: Playback?, foreseen: Day?, se
   }
 
   if playback is some(it) { effects.paint(pen, crossing, it) }
+}
+
+pub fn paint_draft(pen: Pen, draft: Draft, seconds: F64) {
+  crossing = draft.crossing()
+  scene = crossing.map(it => at_rest(it, it.outset()))
+    else Scene { dunes: settled(draft.sand), walkers: [], stages_done: 0 }
+
+  prepare(pen)
+  sky.paint(pen, crossing.map(it => center(it.gate()).x) else layout.width / 2.0, seconds)
+  ground.paint_floor(pen)
+  if crossing is some(it) {
+    ground.paint_road(pen, it)
+    ground.paint_camps(pen, it, stages_done: 0)
+  }
+
+  for well in draft.wells {
+    paint_well(pen, well, draft.camps_beside(well), scene, seconds)
+  }
+
+  paint_pieces(pen, scene)
 }
 
 // On a day when the caravan is held up, the time for its walk is used to show why.
@@ -69,11 +91,15 @@ fn paint_ground(pen: Pen, crossing: Crossing, scene: Scene, marked_day: Day?) {
 fn paint_wells(pen: Pen, crossing: Crossing, scene: Scene, seconds: F64) {
   for i, stage in crossing.stages {
     well = stage.well else continue
-    at = center(well)
-    wells.paint_plot(pen, at, center(crossing.camp_after(i + 1)))
-    if scene.cover_at(at) < 0.75 { wells.paint_water(pen, at, seconds) }
-    wells.paint_palm(pen, at, seconds)
+    paint_well(pen, well, [crossing.camp_after(i + 1)], scene, seconds)
   }
+}
+
+fn paint_well(pen: Pen, well: Square, camps: [Square], scene: Scene, seconds: F64) {
+  at = center(well)
+  wells.paint_plot(pen, at, camps.map(center))
+  if scene.cover_at(at) < 0.75 { wells.paint_water(pen, at, seconds) }
+  wells.paint_palm(pen, at, seconds)
 }
 
 // The sizes go on last, so that one can be read even where the caravan stands on its dune.

@@ -3,8 +3,11 @@ import browser
 import ./brush { Pen, fill, line, oval, placed, stroke }
 import ./layout { Point, point }
 
-pub fn paint_plot(pen: Pen, at: Point, camp: Point) {
-  line(pen, "#4fa39a", 7, [at, at.mix(camp, 0.76)], dashes: [1, 11])
+pub fn paint_plot(pen: Pen, at: Point, camps: [Point]) {
+  for camp in camps {
+    line(pen, "#4fa39a", 7, [at, at.mix(camp, 0.76)], dashes: [1, 11])
+  }
+
   oval(pen, "#7db98f", at + point(0, 3), 47, 36)
   oval(pen, "#a9d3a0", at + point(0, 2), 43, 32)
 }

@@ -9,11 +9,12 @@ import ../rules/chapters { chapters }
 import ../rules/link
 import ../rules/made { Made }
 import ../rules/mirage
-import ../rules/tale { TaleId, stars_for }
+import ../rules/tale { Tale, TaleId, stars_for }
 import ../state/copying { Copier }
 import ../state/game
 import ../state/saved
 import ../state/shelf
+import ../state/workshop
 import ./overlay { Overlay }
 import ./stars { Stars }
 
@@ -69,7 +70,8 @@ pub view Contents(on.close) {
 
 view Yours(used: Map<TaleId, Int>, on.choose) {
   var crossings = shelf.newest_first()
-  live other_tabs = storage.watch(shelf.prefix, on.outside_change: @crossings = shelf.newest_first())
+  live other_tabs =
+    storage.watch(shelf.prefix, on.outside_change: @crossings = shelf.newest_first())
 
   action remove(made: Made) {
     skip if running
@@ -80,6 +82,7 @@ view Yours(used: Map<TaleId, Int>, on.choose) {
 
   <section id="yours" aria-labelledby="yours-title" tabindex="-1">
     <h3 id="yours-title">"Your crossings"</h3>
+    <Drafting on.choose={on.choose()}/>
     if @crossings.is_empty() {
       <p>"Those that you make, or that a friend sends you, will be here."</p>
     } else {
@@ -95,6 +98,29 @@ view Yours(used: Map<TaleId, Int>, on.choose) {
       </ul>
     }
   </section>
+}
+
+view Drafting(on.choose) {
+  action start(original: Tale?) {
+    skip if running
+
+    if await workshop.start(original) { await on.choose() }
+  }
+
+  <div class="row">
+    if workshop.has_draft {
+      <button
+        on.click={
+          workshop.enter()
+          on.choose()
+        }
+      >
+        "Go on with your draft"
+      </button>
+    }
+    <button on.click={start(none)}>"Start a blank draft"</button>
+    <button on.click={start(game.tale)}>"Copy the open crossing"</button>
+  </div>
 }
 
 view Own(made: Made, used: Int?, on.choose, on.remove) {
@@ -125,7 +151,13 @@ view Own(made: Made, used: Int?, on.choose, on.remove) {
       if @was_copied == false { "This browser wouldn't copy the link, so here it is." }
     </p>
     if @was_copied == false {
-      <textarea aria-label="Link" readonly autofocus value={@address} on.mount={element.select()}></textarea>
+      <textarea
+        aria-label="Link"
+        readonly
+        autofocus
+        value={@address}
+        on.mount={element.select()}
+      ></textarea>
     }
   </li>
 }
@@ -151,6 +183,7 @@ view Choice(id: TaleId, title: Str, caption: Str, stars: Int?, used: Int?, on.ch
   // Another tab may just have removed it.
   fn choose() {
     if game.find(id) is some(chosen) { game.begin(chosen) }
+    workshop.leave()
     on.choose()
   }
 

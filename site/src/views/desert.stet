@@ -1,5 +1,6 @@
 // The canvas. Dragging across it aims a wind, and letting go releases that.
 import browser
+import ../picture/brush { Pen }
 import ../picture/layout
 import ../picture/picture
 import ../rules/grid { Wind }
@@ -15,15 +16,19 @@ fn fit(canvas: HTMLCanvasElement) {
   if canvas.height != height { canvas.height = height }
 }
 
-fn keep_painted(canvas: HTMLCanvasElement) {
+pub fn keep_painted(canvas: HTMLCanvasElement, paint: fn(Pen, F64)) {
   pen = canvas.get_context("2d") else return
   var seconds = 0.0
   loop {
     fit(canvas)
-    picture.paint(pen, game.journey, game.acting, game.foreseen, seconds)
+    paint(pen, seconds)
     now = await Window.next_frame()
     if not game.prefers_stillness() { seconds = now / 1000.0 }
   }
+}
+
+fn paint_game(pen: Pen, seconds: F64) {
+  picture.paint(pen, game.journey, game.acting, game.foreseen, seconds)
 }
 
 // Where a pointer went down, in the screen's pixels.
@@ -74,7 +79,7 @@ pub view Desert() {
   <canvas
     role="img"
     aria-label="The desert"
-    on.mount={await keep_painted(element)}
+    on.mount={await keep_painted(element, paint_game)}
     on.pointerdown={take_hold(event)}
     on.pointermove={drag(event)}
     on.pointerup={let_go(event)}

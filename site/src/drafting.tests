@@ -1,0 +1,141 @@
+// Starting a draft, editing it, and finding it again.
+import test_tabs { BrowserTab, css, wait }
+import ./maker {
+  counts, heap, make_salt_road_by_keys, mark, report, salt_road_in_words, square, start_draft,
+}
+import ./player {
+  blow, choose, color_in, in_words, is_caravan_in, open_game, open_title, painted_row, supplies,
+}
+
+with test_tabs
+
+test "keys edit the draft and release no wind, and the picture and the words show it" {
+  set_time_limit(120s)
+  tab = open_game()
+  start_draft(tab, "Start a blank draft")
+  expect in_words(tab) == ["There's no road yet."] and tab.is_disabled("Undo")
+  make_salt_road_by_keys(tab)
+  expect in_words(tab) == salt_road_in_words and counts(tab) == "2 1 1 1 3"
+  expect tab.value("Title") == "The Salt Road"
+  expect tab.name_of(square(5, 4)) == "(5, 4): road, dune of size 3"
+
+  wait(500ms)
+  expect [0, 2, 3, 5].map(row => painted_row(tab, row))
+    == ["..2.....", ".1...w..", "....GG..", "...G...."]
+  expect is_caravan_in(tab, 3, 6) and color_in(tab, 3, 4, 50, -9) == "#fff4da"
+  expect [4, 3, 2, 1, 0].map(row => color_in(tab, 4, row, 28, -30) == "#4a56b8")
+    == [false, false, true, false, true]
+
+  tab.click("Leave")
+  expect open_title(tab) == "The First Knot" and supplies(tab)[2] == "0 · par 3"
+}
+
+test "each square's button lies over its square of the picture" {
+  tab = open_game(has_touch: true)
+  (width, height) = each((360, 560), (1280, 800))
+  tab.resize(width, height)
+  start_draft(tab)
+  desert = tab.bounding_box(css("canvas"))
+  scale = desert.width / 800.0
+  for i, box in tab.bounding_boxes(css("[role=gridcell] button")) {
+    expect (box.x - desert.x - scale * 100.0 * F64(i % 8)).abs() < 1.0
+    expect (box.y - desert.y - scale * (172.0 + 84.0 * F64(i / 8))).abs() < 1.0
+    expect (box.width - scale * 100.0).abs() < 1.0 and (box.height - scale * 84.0).abs() < 1.0
+  }
+}
+
+test "Undo takes back each edit, and a run of typing as one, but not an edit that was refused" {
+  set_time_limit(120s)
+  tab = open_game()
+  start_draft(tab)
+  outset = in_words(tab)
+  heap(tab, 7, 1, 1)
+  tab.type("Title", "Zig zag")
+  tab.type("Winds to the west", "0")
+  mark(tab, "Road", 8, 7)
+  expect report(tab) == "The road goes on north, east, south or west from (4, 1)."
+
+  tab.press("z")
+  expect counts(tab) == "3 3 3 3 6" and tab.value("Title") == "Zig zag"
+  tab.click("Undo")
+  expect tab.value("Title") == "The First Knot"
+    and in_words(tab).has("A dune of size 7 is at (1, 1).")
+  tab.click("Undo")
+  expect in_words(tab) == outset and tab.is_disabled("Undo")
+}
+
+fn is_asking(tab: BrowserTab) -> Bool { tab.is_visible("Start another draft?") }
+
+test "the draft outlasts play and a reload, and another is only started over work if that's agreed" {
+  set_time_limit(180s)
+  tab = open_game()
+  start_draft(tab, "Start a blank draft")
+  start_draft(tab)
+  expect not is_asking(tab) and tab.value("Title") == "The First Knot"
+  choose(tab, "Hare and Tortoise")
+  start_draft(tab)
+  expect not is_asking(tab) and tab.value("Title") == "Hare and Tortoise"
+
+  // A well that no camp has is work too.
+  mark(tab, "Well", 8, 1)
+  edited = in_words(tab)
+  tab.reload()
+  expect in_words(tab) == edited
+  choose(tab, "The First Knot")
+  blow(tab, "east")
+  tab.reload()
+  start_draft(tab, "Start a blank draft")
+  expect is_asking(tab)
+  tab.click("Cancel")
+  tab.click("Go on with your draft")
+  expect in_words(tab) == edited
+
+  start_draft(tab, "Start a blank draft")
+  tab.click("Start another")
+  expect in_words(tab) == ["There's no road yet."] and tab.count(css("dialog")) == 0
+}
+
+test "two tabs edit the one draft, and neither's Undo erases the other's work" {
+  set_time_limit(120s)
+  (first, second) = (open_game(), open_game())
+  start_draft(first, "Start a blank draft")
+  expect open_title(second) == "The First Knot"
+  start_draft(second, "Go on with your draft")
+  heap(first, 1, 1, 1)
+  heap(second, 2, 2, 2)
+  expect first.is_disabled("Undo") and in_words(first) == in_words(second)
+  second.click("Undo")
+  expect in_words(first) == ["There's no road yet.", "A dune of size 1 is at (1, 1)."]
+}
+
+test "a damaged draft costs only itself" {
+  set_time_limit(120s)
+  tab = open_game()
+  blow(tab, "east")
+  start_draft(tab)
+  tab.store(:local, "draft", each("nonsense", `{"draft":{"road":[{"column":9,"row":0}]}}`))
+  tab.reload()
+  expect in_words(tab) == ["There's no road yet."]
+  tab.click("Leave")
+  expect supplies(tab)[2] == "1 · par 3"
+}
+
+test "a draft that the browser won't save lasts for the visit, and the workshop says so" {
+  set_time_limit(120s)
+  tab = open_game()
+  tab.set_storage_full(true)
+  start_draft(tab, "Start a blank draft")
+  heap(tab, 1, 1, 1)
+  heap(tab, 2, 2, 2)
+  heap(tab, 3, 3, 3)
+  tab.click("Undo")
+  tab.click("Leave")
+  start_draft(tab, "Go on with your draft")
+  expect in_words(tab).size == 3 and tab.is_visible(css("#undrafted"))
+  tab.set_storage_full(false)
+  heap(tab, 4, 4, 4)
+  expect not tab.is_visible(css("#undrafted"))
+  tab.reload()
+  start_draft(tab, "Go on with your draft")
+  expect in_words(tab).size == 4
+}

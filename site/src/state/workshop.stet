@@ -1,0 +1,109 @@
+// The player's one draft.
+import json { Json }
+import storage
+import extra/undo
+import widgets/dialog
+import ../rules/draft { Draft, Tool }
+import ../rules/grid { Square, Wind }
+import ../rules/tale { Tale, TaleId }
+import ./game
+
+// `source` is the crossing that the draft was copied from, or last kept as.
+data Bench { draft: Draft = Draft {}, source: TaleId? = none }
+Bench is Json
+
+var history = undo.History<Draft>.new()
+pub live can_undo = @history.can_undo()
+
+// Undo mustn't erase another tab's work.
+live bench = storage.slot("draft", Bench {}, shows_notice: false, on.outside_change: forget_edits())
+pub live draft = @bench.value.draft
+pub live has_draft = @bench.found is not none
+pub live is_unsaved = @bench.has_failed
+
+// This is the tab's own, so a reload stays in the workshop, but a new tab doesn't open there.
+live door = storage.slot("workshop", false, area: :session, shows_notice: false)
+pub live is_open = @door.value
+
+// What the latest edit did to its square, or why it was refused.
+pub var report = ""
+
+// A run of typing in the title is undone as one edit.
+var is_typing = false
+
+pub fn enter() {
+  @report = ""
+  @door.set(true)
+}
+
+pub fn leave() {
+  if @is_open { @door.set(false) }
+}
+
+fn forget_edits() {
+  @history.clear()
+  @is_typing = false
+  @report = ""
+}
+
+fn has_work() -> Bool {
+  if @draft == Draft {} { return false }
+  source = game.find(@bench.value.source else return true) else return true
+  not @draft.is_copy_of(source.title, source.crossing)
+}
+
+// Starts a copy of a crossing's outset, or a blank draft. Returns false if the player thinks better
+// of it.
+pub fn start(original: Tale?) -> Bool {
+  if has_work() {
+    detail = "The one that you have hasn't been kept, and will be lost."
+    is_sure = await dialog.confirm(
+      "Start another draft?",
+      detail,
+      accept: "Start another",
+      is_destructive: true,
+    )
+    if not is_sure { return false }
+  }
+
+  fresh = original.map(tale => Draft.of(tale.title, tale.crossing)) else Draft {}
+  @bench.set(Bench { draft: fresh, source: original?.id })
+  forget_edits()
+  enter()
+  true
+}
+
+// The edit is made to the newest draft that any tab has saved.
+fn revise<E>(make_edit: pure fn(edit Draft) fails E, is_title: Bool = false) fails E {
+  before = @bench.change(it => {
+    was = copy it.draft
+    make_edit(edit it.draft)
+    was
+  })
+
+  if before != @draft and not (is_title and @is_typing) { @history.record(before) }
+  @is_typing = is_title
+  @report = ""
+}
+
+pub fn mark(tool: Tool, square: Square) {
+  revise(it => it.mark(tool, square)) catch refused {
+    @report = refused.reason
+    return
+  }
+
+  @report = @draft.describe(square)
+}
+
+pub fn rename(title: Str) { revise(it => it.title = title, is_title: true) }
+pub fn set_winds(wind: Wind, count: Size) { revise(it => it.bag = it.bag.with_count(wind, count)) }
+pub fn set_skins(skins: Size) { revise(it => it.skins = skins) }
+
+pub fn take_back() {
+  @bench.read_again()
+  var earlier = copy @draft
+  if not @history.undo(edit earlier) { return }
+  @bench.change(it => it.draft = earlier)
+  @is_typing = false
+  @report = "That's undone."
+}

@@ -1,0 +1,39 @@
+.board { position: relative; }
+canvas { display: block; width: 100%; border-radius: 9px; aspect-ratio: 800 / 760; }
+
+/* The sky is 172 of the picture's 760 units. */
+.squares { position: absolute; inset: calc(100% * 172 / 760) 0 0; display: grid; grid-auto-rows: minmax(0, 1fr); }
+[role="row"] { display: grid; grid-template-columns: repeat(8, minmax(0, 1fr)); }
+[role="gridcell"] { position: relative; }
+
+button {
+  position: absolute;
+  inset: 0;
+  width: 100%;
+  height: 100%;
+  min-width: 0;
+  min-height: 0;
+  padding: 0;
+  border-radius: 14%;
+  background: none;
+  touch-action: manipulation;
+}
+
+@media (hover: hover) { button:hover { background: rgb(255 255 255 / 0.3); } }
+button:focus-visible { outline: 3px solid #33307e; outline-offset: -3px; }
+button.blamed { border: 3px dashed #c2263c; background: rgb(194 38 60 / 0.2); }
+
+#report {
+  position: absolute;
+  inset: 0.4rem 0.4rem auto;
+  width: fit-content;
+  margin: 0 auto;
+  padding: 0.2rem 0.8rem;
+  border-radius: 1rem;
+  background: rgb(23 22 58 / 0.88);
+  line-height: 1.25;
+  text-align: center;
+  text-wrap: balance;
+}
+
+#report:empty { padding: 0; }
