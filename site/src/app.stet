@@ -37,6 +37,7 @@ claim never uses Storage.set except [
   workshop.leave,
   workshop.start,
   workshop.revise,
+  workshop.keep,
   workshop.take_back,
 ]
 

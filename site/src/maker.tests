@@ -1,5 +1,5 @@
 // What the tests of the workshop do and see.
-import test_tabs { BrowserTab, css }
+import test_tabs { BrowserTab, becomes_true, css }
 
 pub fn square(column: Int, row: Int) -> Text { css("#square-{column}-{row}") }
 
@@ -20,6 +20,18 @@ pub fn heap(tab: BrowserTab, size: Int, column: Int, row: Int) {
 }
 
 pub fn report(tab: BrowserTab) -> Text { tab.texts(css("#report")).join("") }
+
+// It's waited for, but for no more than two seconds.
+pub fn verdict(tab: BrowserTab) -> Text {
+  expect becomes_true(2s, () => tab.attribute(css("#verdict"), "aria-busy") != "true")
+  tab.texts(css("#verdict p")).join(" ")
+}
+
+pub fn keep_as(tab: BrowserTab, title: Str) {
+  tab.type("Title", title)
+  expect verdict(tab).starts_with("Par ")
+  tab.click("Keep")
+}
 
 // The winds clockwise from north, and then the waterskins.
 pub fn counts(tab: BrowserTab) -> Text {

@@ -3,9 +3,11 @@ import json { Json }
 import storage
 import extra/undo
 import widgets/dialog
+import worker
 import ../rules/draft { Draft, Tool }
 import ../rules/grid { Square, Wind }
 import ../rules/tale { Tale, TaleId }
+import ../rules/verdict as verdicts { Finding }
 import ./game
 
 // `source` is the crossing that the draft was copied from, or last kept as.
@@ -30,6 +32,21 @@ pub var report = ""
 
 // A run of typing in the title is undone as one edit.
 var is_typing = false
+
+var finding: Finding? = none
+pub live verdict = verdicts.on(@draft, @finding)
+
+// The search runs in a worker, so that editing never waits for it.
+task judge {
+  run while @is_open and @verdict is :pending
+  restart on @draft.crossing()
+
+  crossing = @draft.crossing() else return
+  found = await worker.run(() => verdicts.search(crossing))
+
+  // The worker's script can't be loaded if the player has gone offline.
+  @finding = found else verdicts.search(crossing)
+}
 
 pub fn enter() {
   @report = ""
@@ -98,6 +115,15 @@ pub fn mark(tool: Tool, square: Square) {
 pub fn rename(title: Str) { revise(it => it.title = title, is_title: true) }
 pub fn set_winds(wind: Wind, count: Size) { revise(it => it.bag = it.bag.with_count(wind, count)) }
 pub fn set_skins(skins: Size) { revise(it => it.skins = skins) }
+
+// The draft stays, so that the player can come back and change it some more.
+pub fn keep() {
+  made = @draft.finished() else return
+  game.adopt(made)
+  id = made.id()
+  @bench.change(it => it.source = id)
+  leave()
+}
 
 pub fn take_back() {
   @bench.read_again()

@@ -1,5 +1,10 @@
 p { margin: 0; line-height: 1.3; }
 .tip { color: var(--faded); font-size: 0.9rem; }
+
+/* There's room for two lines, so that the fields seldom move as the verdict changes. */
+#verdict { min-height: 2.6em; align-content: center; }
+#verdict[aria-busy="true"] { color: var(--faded); }
+#verdict.sound { color: var(--gold); font-size: 1.2em; min-height: calc(2.6em / 1.2); }
 #undrafted { color: var(--gold); }
 
 .tools, .actions { position: relative; display: flex; gap: 0.25rem; }

@@ -7,6 +7,12 @@ import ../rules/sand { DuneSize }
 import ../state/workshop
 import ./board
 
+// On a phone the player may have scrolled down to the fields.
+fn keep() {
+  workshop.keep()
+  Window.scroll("html", 0, 0)
+}
+
 pub view Bench() {
   <Tools/>
   <div class="actions">
@@ -14,6 +20,12 @@ pub view Bench() {
       <Icon name={icons.undo_2}/>"Undo"
     </button>
     <button on.click={workshop.leave()}><Icon name={icons.door_open}/>"Leave"</button>
+    <button class="primary" disabled={workshop.verdict is not :crossable(_, _)} on.click={keep()}>
+      <Icon name={icons.check}/>"Keep"
+    </button>
+  </div>
+  <div id="verdict" role="status" aria-busy={workshop.verdict is :pending} class.sound={workshop.verdict is :crossable(_, _)}>
+    for i, sentence in workshop.verdict.sentences() key i { <p>{sentence}</p> }
   </div>
   if workshop.is_unsaved {
     <p id="undrafted">"This browser wouldn't save the draft, so a reload will lose your edits."</p>
