@@ -31,6 +31,9 @@ main {
 
 hgroup { grid-area: title; }
 h2 { margin: 0; font-size: 1.65rem; line-height: 1.15; }
+
+/* A player's own title may be very wide. It's cut after two lines, and the list has it whole. */
+h2 { display: -webkit-box; -webkit-box-orient: vertical; -webkit-line-clamp: 2; overflow: clip; overflow-wrap: anywhere; }
 p { margin: 0; line-height: 1.3; }
 .which { color: var(--gold); font-size: 0.7rem; letter-spacing: 0.12em; text-transform: uppercase; }
 

@@ -1,4 +1,5 @@
 import widgets/shortcuts
+import ./board
 import ./commands { commands }
 import ./overlay { Overlay }
 
@@ -31,5 +32,38 @@ pub view Help(on.close) {
       "Let go of a drag to release the wind, or drag back to keep it."
     </p>
     <shortcuts.Sheet class="wide-only" commands={commands}/>
+    <Making/>
   </Overlay>
+}
+
+view Making() {
+  <h3>"The workshop"</h3>
+  <p>
+    "To make a crossing of your own, open the list of crossings, and start a blank draft or a copy "
+    "of the open crossing. Choose a tool and then a square, or use the arrow keys and the letters. "
+    "The keys 1 to 9 heap a dune of that size. You have one draft, and it's saved as you go."
+  </p>
+  <ul>
+    <li>
+      <b>"The road "</b>
+      "runs from the bottom row to the top, without crossing itself or an edge, and can't start on "
+      "a dune. Camps cut it into 1 to 12 stages, each of 1 to 3 squares."
+    </li>
+    <li>
+      <b>"A well "</b>
+      "is off the road, directly beside one camp and no other. A camp may have one."
+    </li>
+    <li>
+      <b>"There can be "</b>
+      "up to 24 dunes of sizes 1 to 9, 0 to 3 of each wind, 1 to 6 waterskins, and a title of 1 to "
+      "40 characters."
+    </li>
+  </ul>
+  <p>
+    "After each edit, the verdict names any limit that's broken, or else gives the par and how many "
+    "ways make it. If it can be crossed, Keep adds it to your crossings, whose stars are apart from "
+    "the chapters'. To rename one, copy it, change just its title and keep it."
+  </p>
+  <p>"To send one to a friend, press Copy link in the list. The link has none of your play."</p>
+  <shortcuts.Sheet class="wide-only" commands={board.commands}/>
 }

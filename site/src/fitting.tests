@@ -1,0 +1,58 @@
+// The workshop and the player's own crossings, in small windows and under random use.
+import test_tabs { BrowserTab, css }
+import ./maker { start_draft, verdict }
+import ./player { link_to, open_game }
+import ./rules/examples { salt_road }
+
+with test_tabs
+
+const sizes = [(360, 560), (375, 667), (559, 560), (667, 375), (833, 560), (1280, 800)]
+
+fn expect_in_sight(tab: BrowserTab, selector: Str, count: Int) {
+  for (width, height) in sizes {
+    tab.resize(width, height)
+    boxes = tab.bounding_boxes(css(selector))
+    expect boxes.size == count and not tab.overflows_horizontally(css("html"))
+    for i, box in boxes {
+      expect box.x >= 0.0 and box.x + box.width <= F64(width)
+      expect box.y >= 0.0 and box.y + box.height <= F64(height)
+      expect not boxes[..i].any(other => other.overlaps(box))
+    }
+  }
+}
+
+test "the draft's desert, the tools, Undo, Keep and the verdict are in sight together" {
+  set_time_limit(120s)
+  tab = open_game(has_touch: true)
+  start_draft(tab)
+  expect verdict(tab).starts_with("Par 3, ")
+  expect_in_sight(tab, "canvas, .tools > *, .actions > *, #verdict", count: 11)
+}
+
+test "the longest titles leave the desert, the water, the winds and Undo in sight" {
+  set_time_limit(120s)
+  tab = open_game(has_touch: true)
+  tab.visit(
+    link_to(each("W".repeat(40), "🐪".repeat(40), "Wide Words ".repeat(3) + "Wear On"), salt_road)
+  )
+  expect_in_sight(tab, "h2, canvas, #water, .winds button, .tools button", count: 10)
+  tab.resize(360, 560)
+  tab.click("Crossings")
+  expect not tab.overflows_horizontally(css("dialog"))
+}
+
+test "How to play explains the workshop and its keys" {
+  tab = open_game()
+  tab.click("How to play")
+  expect tab.texts(css("dialog h3")) == ["The workshop"]
+  expect tab.has_text(css("dialog"), "Copy link")
+    and tab.has_text(css("dialog"), "Sweep a dune away")
+}
+
+test "random clicks and reloads break nothing in the workshop" {
+  set_time_limit(180s)
+  tab = open_game()
+  tab.visit(link_to("Salt", salt_road))
+  start_draft(tab)
+  tab.run_random_steps(60)
+}
