@@ -1,8 +1,10 @@
 // Opening a link, and playing the crossing that it brings.
 import test_tabs { css }
+import ./maker { start_draft, verdict }
 import ./player { all_stored, blow, choose, link_to, open_game, open_title, supplies, yours }
 import ./rules/bag { Bag }
 import ./rules/chapters { chapters }
+import ./rules/chart
 import ./rules/crossing { Crossing }
 import ./rules/examples { at, salt_road }
 
@@ -88,6 +90,20 @@ test "a chapter's exact copy has forecasts, hints and Undo, and its own journey 
   tab.click("All crossings")
   expect tab.texts(css("#total")) == ["You have 0 of 36 stars."]
   expect tab.texts(css("dialog .used")) == ["1 wind used"]
+  expect tab.is_focused(css("#yours [aria-current]"))
   tab.click("Close")
   expect yours(tab) == ["par 3, The First Knot, 3 stars"]
+}
+
+test "a crossing with the most stages, winds and ways opens, and has a hint and a verdict" {
+  set_time_limit(120s)
+  bag = Bag { north: 3, east: 3, south: 3, west: 3 }
+  bare = chart.read(0, "e e e e e e/e n n n n n n", dunes: "", bag: bag, skins: 6)
+  tab = open_game()
+  tab.visit(link_to("Bare", bare))
+  expect supplies(tab) == ["6 of 6", "0 of 12", "0 · par 12"]
+  tab.click("Hint")
+  expect tab.has_text(css("#narrator"), "The town is 12 days off.")
+  start_draft(tab)
+  expect verdict(tab) == "Par 12, in 369,600 ways."
 }

@@ -27,10 +27,14 @@ fn entries() -> List<(Text, Entry)> {
   keys.filter_map(key => entry_at(key).map(entry => (key, entry)))
 }
 
-fn Entry.read(self, key: Str) -> Made? {
+// Working out a par takes a moment, so it's done once a visit for each saved link.
+var opened = Map<Text, Made>()
+
+fn read(key: Str, entry: Entry) -> Made? {
   claim if result is some(found) { key_for(found.id()) == key }
 
-  found = link.read(@link) catch _ { return none }
+  found = copy @opened.get(entry.link) else (link.read(entry.link) catch _ { return none })
+  @opened[entry.link] = found
   if key_for(found.id()) == key { found } else { none }
 }
 
@@ -38,12 +42,12 @@ pub fn find(id: TaleId) -> Made? {
   // Whatever is saved, a journey or a record never gets another crossing than its own.
   claim if result is some(found) { found.id() == id }
 
-  (try entry_at(key_for(id))).read(key_for(id))
+  read(key_for(id), try entry_at(key_for(id)))
 }
 
 pub fn newest_first() -> List<Made> {
   oldest_first = entries().sorted_by(((_, entry)) => entry.rank)
-  oldest_first.reversed().filter_map(((key, entry)) => entry.read(key))
+  oldest_first.reversed().filter_map(((key, entry)) => read(key, entry))
 }
 
 // A crossing that's here already keeps its place, and only takes the title.

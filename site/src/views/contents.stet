@@ -69,7 +69,8 @@ pub view Contents(on.close) {
 }
 
 view Yours(used: Map<TaleId, Int>, on.choose) {
-  var crossings = shelf.newest_first()
+  var crossings: List<Made> = []
+  task read_shelf { @crossings = shelf.newest_first() }
   live other_tabs =
     storage.watch(shelf.prefix, on.outside_change: @crossings = shelf.newest_first())
 
