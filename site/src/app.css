@@ -72,6 +72,7 @@ p { margin: 0; line-height: 1.3; }
   header { height: 2.5rem; }
   h1 { font-size: 1.05rem; }
   hgroup { display: flex; flex-flow: row-reverse wrap; justify-content: space-between; align-items: baseline; }
+  .own { display: none; }
   h2 { margin-inline-end: auto; font-size: 1.1rem; }
   main { grid-template: "title" "picture" "controls" / minmax(0, 1fr); gap: 0.25rem 0.5rem; }
   .frame { width: min(100%, var(--picture)); margin-inline: auto; padding: 2px; border-radius: 11px; }

@@ -111,7 +111,7 @@ view Header() {
 
 view Heading() {
   <hgroup>
-    <p class="which">
+    <p class="which" class.own={game.tale.id is :made(_)}>
       match game.tale.id {
         :chapter(number) => "Crossing {number} of {chapters.size}"
         :mirage(date) => "{locale.date(date, style: :long)}"

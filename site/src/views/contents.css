@@ -35,6 +35,7 @@ strong { grid-column: span 2; font-weight: 500; overflow-wrap: anywhere; }
 
 section { display: grid; gap: 0.5rem; }
 h3 { margin: 0; color: var(--gold); font-size: 1.15rem; }
+section > .row button { flex: 1 1 auto; }
 section ul { grid-template-columns: repeat(auto-fill, minmax(min(15rem, 100%), 1fr)); }
 section li { align-content: start; gap: 0.2rem; }
 section li p { font-size: 0.85rem; }

@@ -27,7 +27,7 @@ pub view Invitation(on.open) {
   }
 
   if @refusal is some(why) {
-    <Overlay title="That link can't be opened" on.close={@refusal = none}>
+    <Overlay title="That link won't open" on.close={@refusal = none}>
       <div id="refusal">
         for i, reason in why.reasons() key i { <p>{reason}</p> }
       </div>
