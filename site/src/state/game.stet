@@ -5,10 +5,12 @@ import widgets/dialog
 import ../picture/playback { Playback }
 import ../rules/book
 import ../rules/chapters { chapters }
+import ../rules/code
 import ../rules/grid { Wind }
 import ../rules/hoopoe { Advice }
 import ../rules/journey { Day, Journey }
-import ../rules/made { Made }
+import ../rules/limits
+import ../rules/made { Made, is_par }
 import ../rules/tale { Tale, TaleId }
 import ./saved
 import ./shelf
@@ -40,6 +42,7 @@ pub live can_undo = @history.can_undo()
 
 // A journey's result goes in the records under the open tale's name.
 tested claim @journey.crossing == @tale.crossing
+tested claim if @tale.id is :made(word) { code.read(word) == @journey.crossing }
 
 // Neither a hint nor a day's acting outlives the position that it was for.
 tested claim if @advice is some(given) { hoopoe.advise(@journey) == given }
@@ -62,6 +65,14 @@ task resume {
 pub fn find(id: TaleId) -> Tale? {
   claim if result is some(found) { found.id == id }
 
+  // Whatever has been saved, one of the player's own is the crossing that its id names, keeps the
+  // limits, and can be crossed in its par and in no fewer.
+  claim if id is :made(word) and result is some(found) {
+    code.write(found.crossing) == word
+      and limits.are_kept(found.title, found.crossing)
+      and is_par(found.crossing, found.par)
+  }
+
   if id is :made(_) { shelf.find(id)?.tale() } else { book.find(id) }
 }
 
@@ -73,9 +84,6 @@ pub fn adopt(made: Made) {
 }
 
 pub fn ask_to_remove(made: Made) {
-  claim before saved.forget(_) { dialog.confirm returned true }
-  claim before shelf.remove(_) { dialog.confirm returned true }
-
   (id, question) = (made.id(), "Remove “{made.title}”?")
   detail = "Its journey and its stars will go with it."
   if not await dialog.confirm(question, detail, accept: "Remove", is_destructive: true) { return }

@@ -1,9 +1,9 @@
 // The player's one draft.
 import json { Json }
 import storage
+import worker
 import extra/undo
 import widgets/dialog
-import worker
 import ../rules/draft { Draft, Tool }
 import ../rules/grid { Square, Wind }
 import ../rules/tale { Tale, TaleId }

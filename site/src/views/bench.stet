@@ -24,7 +24,12 @@ pub view Bench() {
       <Icon name={icons.check}/>"Keep"
     </button>
   </div>
-  <div id="verdict" role="status" aria-busy={workshop.verdict is :pending} class.sound={workshop.verdict is :crossable(_, _)}>
+  <div
+    id="verdict"
+    role="status"
+    aria-busy={workshop.verdict is :pending}
+    class.sound={workshop.verdict is :crossable(_, _)}
+  >
     for i, sentence in workshop.verdict.sentences() key i { <p>{sentence}</p> }
   </div>
   if workshop.is_unsaved {
