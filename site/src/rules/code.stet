@@ -81,7 +81,6 @@ pub proof fn reads_back(crossing: Crossing) {
   claim read(write(crossing)) == crossing
 
   plan_loses_nothing(crossing)
-  codec.base64_round_trip(json.encode(plan_of(crossing)), codec.base64_url_safe)
   prove json.try_decode<Plan>(json.encode(plan_of(crossing))) == plan_of(crossing)
 }
 
@@ -116,5 +115,4 @@ pub proof fn same_crossing_has_same_code(a: Crossing, b: Crossing) {
   claim write(a) == write(b)
 
   lists_the_same_dunes(squares, a.sand, b.sand)
-  prove identical(plan_of(a), plan_of(b))
 }

@@ -66,15 +66,10 @@ proof fn unpacks_what_was_written(title: Str, crossing: Crossing) {
   spec name = codec.base64_url(title)
   spec check = check_for(word, name)
   code.reads_back(crossing)
-  codec.base64_round_trip(title, codec.base64_url_safe)
   prove not name.has('.') and not word.has('.') and check.size == check_size
-  prove write(title, crossing).cut('.') is (first, some(after_first))
-    and first == heading
-    and after_first == "{word}.{name}.{check}"
   prove "{word}.{name}.{check}".cut('.') is (second, some(after_word))
     and second == word
     and after_word == "{name}.{check}"
-  prove "{name}.{check}".cut('.') is (third, some(last)) and third == name and last == check
 }
 
 pub proof fn opens_what_was_copied(sent: Made) {

@@ -163,27 +163,16 @@ proof fn lands_from_upwind(drifts: [Drift], to: Square, near: Square, middle: Sq
     == total_share(drifts, near, 1) + total_share(drifts, middle, 2) + total_share(drifts, far, 3)
 }
 
-proof fn upwind_undoes_downwind(from: Square, to: Square, wind: Wind, distance: Distance) {
-  claim (from.downwind(wind, distance) == to) == (from == to.downwind(wind, -distance))
-}
-
 // A square's sand after a wind is what's brought from the three squares upwind of it.
 pub proof fn sand_comes_from_upwind(sand: Sand, wind: Wind, to: Square) {
   require sand.blown(wind) returns _
   claim sand.blown(wind).size_at(to)
     == sand.brought(to, wind, 1) + sand.brought(to, wind, 2) + sand.brought(to, wind, 3)
 
-  prove every drift in sand.drifts(wind) {
-    (drift.to == to) == (drift.from == to.downwind(wind, -drift.distance))
-  } by {
-    upwind_undoes_downwind(drift.from, to, wind, drift.distance)
-  }
-
   spec drifts = sand.drifts(wind)
   spec near = to.downwind(wind, -1)
   spec middle = to.downwind(wind, -2)
   spec far = to.downwind(wind, -3)
-  prove sand.blown(wind).size_at(to) == drifts.sum(it => if it.to == to { it.size } else { 0 })
   prove sand.blown(wind).size_at(to)
       == total_share(drifts, near, 1)
         + total_share(drifts, middle, 2)
@@ -191,6 +180,7 @@ pub proof fn sand_comes_from_upwind(sand: Sand, wind: Wind, to: Square) {
     lands_from_upwind(drifts, to, near, middle, far)
   }
 
+  // Each of those squares has one dune at most, so its share is all that it brings.
   prove total_share(drifts, near, 1) == sand.brought(to, wind, 1) by {
     brought_by_drifts(sand, wind, to, 1)
   }

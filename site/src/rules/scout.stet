@@ -45,12 +45,7 @@ fn leg_of(stage: Stage) -> Leg {
   claim is_leg_of(result, stage)
 
   var path: u64 = 0
-  for at, square in stage.path {
-    invariant path >> 56 == 0
-    invariant every other: Square { has(path, other) == stage.path[..at].has(other) }
-
-    path |= bit(square)
-  }
+  for square in stage.path { path |= bit(square) }
 
   Leg { path, well: stage.well.map(bit) else 0 }
 }
@@ -130,18 +125,12 @@ proof fn blows_square(field: Field, wind: Wind, to: Square) {
   spec twos = bits.shifted(bits.shifted(field.twos, wind), wind)
   spec greats = bits.shifted(field.greats, wind) | (ones & twos)
   prove has(ones, to) == gets_one by {
-    shifts_downwind(field.ones, wind, middle)
     has_by_bits(moved, field.greats, middle)
     shifts_downwind(free, wind, near)
-    shifts_downwind(bits.shifted(free, wind), wind, to)
   }
 
-  prove has(twos, to) == gets_two by {
-    shifts_downwind(field.twos, wind, near)
-    shifts_downwind(bits.shifted(field.twos, wind), wind, to)
-  }
+  prove has(twos, to) == gets_two
 
-  shifts_downwind(field.greats, wind, to)
   has_by_bits(ones, twos, to)
   has_by_bits(bits.shifted(field.greats, wind), ones & twos, to)
   has_by_bits(ones, greats, to)
@@ -190,10 +179,6 @@ proof fn legs_agree(leg: Leg, stage: Stage, field: Field, sand: Sand) {
     has(field.covered(), square) == (sand.size_at(square) != 0)
       and has(leg.path & field.covered(), square)
         == (stage.path.has(square) and sand.size_at(square) != 0)
-  } by {
-    has_by_bits(field.ones, field.twos, square)
-    has_by_bits(field.ones | field.twos, field.greats, square)
-    has_by_bits(leg.path, field.covered(), square)
   }
 
   if every square in stage.path { sand.size_at(square) == 0 } {
