@@ -2,13 +2,13 @@
 
 A puzzle on a canvas. You guide a caravan, and carry a bag of winds. Each day you release one, and every dune in the desert moves. If that leaves the next stage of the road clear, the caravan walks it. Reach the town before the water runs out, with as few winds as you can.
 
-There are twelve crossings, and a new one, the Mirage, for each date. The browser keeps your stars, and your unfinished journey on each of them.
+There are twelve crossings, and a new one, the Mirage, for each date. The browser keeps your stars, and your unfinished journey on each of them. In the workshop you can make crossings of your own, and send them to friends as links.
 
 - **Release a wind** with its button, an arrow key, or a drag across the desert.
 - **Foresee it** first by pointing at its button, with Shift and an arrow, or by holding the drag.
 - **Z** undoes, **R** starts over, and **H** asks the hoopoe for a hint. None of them costs a star.
 
-It's written in Stet, whose pages are experimental, and has only been tried in Chromium.
+It's written in Stet, whose pages are experimental, and has only been tried in Chromium. Its search runs as WebAssembly, so a browser has to allow that.
 
     stet run --watch                  # serves the page
     stet prove --thorough
@@ -35,6 +35,11 @@ These are proved, for every desert and every wind, short of an integer overflow.
 - The parts of a merge in a forecast are as many as the dunes that land there, and add up to the merged dune. Its label is only tested.
 - Par earns three stars, one wind more earns two, and any more earns one.
 - A Mirage can be crossed in its par, which is a wind for each stage, and in no fewer. It has also passed the search's check for haste. That the check is right is only tested, and the search isn't proved to end.
+- **A crossing from the workshop, a link or storage keeps the limits, and can be crossed in its par and in no fewer.** Any title and crossing that keep the limits and can be crossed are accepted. That the page plays just the crossing that it was given is only tested.
+- A crossing is faulted for a limit just when it breaks that limit, and a draft that has no fault keeps them all. Which squares are blamed, and that a draft's road, camps and wells become the right stages, are only tested.
+- The search for a verdict says that a crossing can't be crossed only if that's so, and otherwise gives its par and exactly how many lists of winds make par. A draft is only given what was found for its own crossing.
+- **A link is never read as another crossing or title than it was written for.** That the page writes it for the right one, that it does open, and that a cut or changed one is refused, are only tested.
+- **Two of your crossings have the same code just when they're the same crossing,** whatever order their dunes were placed in. Journeys and records are kept by that code, and whatever has been saved, what's found under a code is that code's crossing. Saving or removing a crossing's entry touches no other key, and forgetting its record changes no other record.
 
 The proofs say nothing of what the page shows, with one exception: the numeral that's handed to the brush for a dune is the size of the scene's dune in that place. Building the scene, and what the brush then paints, are only tested.
 
@@ -52,7 +57,10 @@ These are only tested.
 - **Nothing done on one crossing changes another's journey, and a resumed journey is where its winds lead from the outset.** Two tabs play at random beside a plain model.
 - That what players have already saved is still understood, and that damage to one record or journey costs no other.
 - The list with 365 unfinished Mirages. Its speed was measured by hand, at about a third of a second.
-- After every event in the page tests: the journey is on the open tale's crossing, and any hint or day that's being acted out is up to date.
+- The workshop, by keys alone and by touch at 360 by 560: its edits, Undo, picture, words and verdicts, and when it asks before starting another draft.
+- Keeping, renaming, sending and removing, with several tabs, with damage, and with a browser that won't save or copy. That removing asks first.
+- A link of the first version still opens. One is pinned, which was worked out apart from the program.
+- After every event in the page tests: the journey is on the open tale's crossing, which for one of your own is the one that its code names, and any hint or day that's being acted out is up to date.
 
 The scenery was checked by eye. Nobody has listened to the sound, and the tests only show that it raises no error. No rule above relies on a check at run time, though a number's range or an index is guarded there where the compiler can't prove it safe.
 
@@ -88,6 +96,32 @@ The scenery was checked by eye. Nobody has listened to the sound, and the tests 
 - **A link** holds a crossing and its title, and none of your play. Opening it adds the crossing and opens it, or resumes it under your own title if you have it. Par is always worked out afresh.
 - A link that's cut short, or whose crossing breaks a limit or can't be crossed, is refused with the reason, and changes nothing that's saved. A link acts once. Today's links have to work in later versions.
 
+Where the ticket was silent:
+
+- The road's end is always a camp, and its start is none, so a well may stand beside the start as long as it's beside one camp.
+- A road that would jump or start above the bottom row, a camp off the road and a 25th dune are refused. The fields offer only numbers within the limits. Anything else is named in the verdict. Choosing a square of the road with the Road tool cuts the road back to there, or takes up its last square.
+- A title's characters are Unicode code points, so an emoji that's made of several counts as several. A title that's too wide for two lines is cut short above the desert, and is whole in the list.
+- A draft is work unless it's blank, or is still the same as the crossing that it was copied from or last kept as. It stays after it's kept. Tabs share it, and Undo doesn't reach back past a reload or another tab's edit. A reload stays in the workshop.
+- To rename a crossing, copy it, change its title and keep it. It keeps its place in the list.
+- If another tab removes the open crossing, The First Knot opens here too. A crossing that was lost to damage gets its journey and record back if it's kept or sent again.
+
+A link ends in `#crossing=1.CODE.TITLE.CHECK`. TITLE is the title in URL-safe base64, and CHECK is the CRC-32 of `CODE.TITLE` in hex. CODE is the same base64 of some JSON, which has the start, each stage's squares and well, each dune's square and size, the winds clockwise from north, and the waterskins. The square (4, 7) is 47, so The Salt Road is:
+
+    [47,[[[46,45],null],[[55,54,53],63],[[52,51],null]],[[31,2],[23,1],[54,3],[64,3],[46,4]],[2,1,1,1],3]
+
+### The slowest that were found
+
+These were timed by hand in Chromium. Twelve winds have only 369,600 orders, and the slowest crossings have most or all of them tried. One has twelve stages and no sand, and the other has three rows full of dunes and can't be crossed.
+
+| | Time | With the processor slowed four times |
+|-|-|-|
+| A verdict | 0.1 s | 0.35 s |
+| A hint | 0.04 s | 0.15 s |
+| Opening a link, with the page's load | 0.2 s | 0.55 s |
+| Refusing a forged link of 1.3 MB | 0.9 s | 2.7 s |
+| The list with 100 of the slowest crossings, first in a visit | 1.9 s | 7.6 s |
+| The same list after that | 0.15 s | 0.45 s |
+
 ## Reading the desert
 
 - **Without sight.** A screen reader can read the journey's present position in words: the caravan's square, the squares of each stage still to walk, each well's square and camp and whether it's buried, and each dune's size and square. Columns count 1 to 8 from the west, and rows 1 to 7 from the north. It isn't announced with each wind.
@@ -97,6 +131,6 @@ The scenery was checked by eye. Nobody has listened to the sound, and the tests 
 
 ## The code
 
-In site/src, rules/ has the rules, the solver and the crossings, with no vars or views. state/ has what the page remembers, picture/ paints the canvas, and views/ has the markup.
+In site/src, rules/ has the rules, the solver and the crossings, with no vars or views. state/ has what the page remembers, picture/ paints the canvas, and views/ has the markup. The fast search is rules/bits.stet, and rules/scout.stet proves that it follows the game's rules.
 
-The page uses Stet's look, icons, dialog, shortcuts and extra/undo. It leaves out tooltips and toasts, since a forecast has to follow a drag or a key too, and a day's report has to stay until the next. The crossings are a grid of buttons with nothing to sort, so they don't use extra/data_table. Each journey has its own key in `Storage`, and isn't in `storage.records`, because a crossing has to resume at once, and records load a moment after the page.
+The page uses Stet's look, icons, dialog, shortcuts and extra/undo. It leaves out tooltips and toasts, since a forecast has to follow a drag or a key too, and a day's report has to stay until the next. The crossings are a grid of buttons with nothing to sort, so they don't use extra/data_table, and nor do the workshop's squares, which are bare buttons over the picture. Its tools are buttons and not tabs, since they share one picture. Each journey, and each of your own crossings, has its own key in `Storage`, and isn't in `storage.records`, because a crossing has to resume at once, and records load a moment after the page.
