@@ -7,6 +7,9 @@ import ./crossing { Crossing, Stage }
 import ./grid { Square, columns, rows, squares }
 import ./sand { DuneSize, Sand }
 
+// Damaged records are told apart by JSON's marks, so a code mustn't have any of those.
+pub type Code = Text where it.bytes.all(c => c is 'A'..='Z' | 'a'..='z' | '0'..='9' | '-' | '_')
+
 // The square (4, 7) is 47.
 type Place = Int where 1 <= it / 10 <= columns and 1 <= it % 10 <= rows
 
@@ -53,11 +56,7 @@ fn crossing_of(plan: Plan) -> Crossing {
   }
 }
 
-pub fn write(crossing: Crossing) -> Text {
-  claim not result.has('.')
-
-  codec.base64_url(json.encode(plan_of(crossing)))
-}
+pub fn write(crossing: Crossing) -> Code { codec.base64_url(json.encode(plan_of(crossing))) }
 
 pub fn read(code: Str) -> Crossing? {
   text = try codec.from_base64_exact(code, codec.base64_url_safe)

@@ -6,6 +6,11 @@ test "a damaged record leaves the others as they were" (scores: List<(TaleId, Si
   }
 }
 
+test "no saved text can name a crossing by a code that would confuse the records" {
+  expect json.try_decode<TaleId>(`{"made":","}`) is none
+  expect json.try_decode<TaleId>(`{"made":"Wz-_3"}`) == TaleId.made("Wz-_3")
+}
+
 test "a text that was cut short gives no score that wasn't made" {
   text = `{"fewest_winds":{"chapter 1":3,"chapter 12":11}}`
   for length in 0..text.size {

@@ -1,17 +1,18 @@
 // A crossing with its name, its story and the score to aim for.
 import json { Json }
 import time { Date }
+import ./code { Code }
 import ./crossing { Crossing }
 
 // Chapters are numbered from 1. A player's own crossing is known by its code, and not its title.
-pub type TaleId = chapter(Int) | mirage(Date) | made(Text)
+pub type TaleId = chapter(Int) | mirage(Date) | made(Code)
 pub TaleId is Json
 
 pub fn TaleId.key(self) -> Text {
   match self {
     :chapter(number) => "chapter {number}"
     :mirage(date) => "mirage {date}"
-    :made(code) => "made {code}"
+    :made(word) => "made {word}"
   }
 }
 
