@@ -122,6 +122,21 @@ These were timed by hand in Chromium. Twelve winds have only 369,600 orders, and
 | The list with 100 of the slowest crossings, first in a visit | 1.9 s | 7.6 s |
 | The same list after that | 0.15 s | 0.45 s |
 
+## Trying a draft
+
+- **Try it** is offered just when Keep is. It opens the draft as a trial, marked as one, with its title and par. A trial plays exactly as that crossing would once it's kept.
+- **Back to the workshop** is in sight throughout, and an arrival's card offers it in place of "All crossings". The draft and its Undo are as they were left. Trying again picks the trial up, even if it's lost, or starts afresh if it had arrived.
+- **Keeping the draft** makes the best arrival in a trial its record, unless you have that crossing already with a better one. An unfinished trial isn't carried over.
+- Until then, trials add nothing to the list, and change nothing that's saved. They belong to their tab, and a reload forgets them, and opens the workshop.
+- The crossing that was open before still counts as the open one, and Leave returns to it. Choosing from the list, or opening a link, leaves the trial.
+
+Where the ticket was silent:
+
+- A trial and its best arrival go by the crossing, as a journey and a record do. So a new title keeps them, any other edit has a trial of its own, and undoing that edit brings the earlier one back.
+- Going back counts as leaving the crossing, so a Start over can't be undone after that.
+- Keeping hands the best arrival over, so it doesn't come back if the crossing is removed and kept again. Opening a link to the same crossing doesn't take it.
+- A trial goes on if another tab edits the draft, if a crossing is removed, or if a link is refused. The list's three buttons for drafts lead to the workshop.
+
 ## Reading the desert
 
 - **Without sight.** A screen reader can read the journey's present position in words: the caravan's square, the squares of each stage still to walk, each well's square and camp and whether it's buried, and each dune's size and square. Columns count 1 to 8 from the west, and rows 1 to 7 from the north. It isn't announced with each wind.
