@@ -204,6 +204,25 @@ test "a friend opens a link, renames its crossing, removes it and opens the link
   expect open_title(tab) == title and yours(tab) == ["par 4, {title}, 0 stars"]
 }
 
+test "Copy link gives its own row's crossing, and not the open one" {
+  set_time_limit(240s)
+  tab = open_game()
+  start_draft(tab, "Start a blank draft")
+  make_salt_road_by_touch(tab)
+  keep_as(tab, "The Salt Road")
+  choose(tab, "The First Knot")
+  start_draft(tab)
+  keep_as(tab, "The First Knot")
+  tab.click("Crossings")
+  expect tab.texts(css("#yours [aria-current] strong")) == ["The First Knot"]
+  tab.click(in_row("The Salt Road", "Copy link"))
+
+  friend = open_game(browser: "friend")
+  friend.visit("/#{tab.copied()?.cut('#').1 else ""}")
+  expect open_title(friend) == "The Salt Road" and supplies(friend)[2] == "0 · par 4"
+  expect in_words(friend) == salt_road_in_words
+}
+
 test "three walls of dunes can't be crossed, and a 25th dune is refused" {
   set_time_limit(240s)
   tab = open_game()
