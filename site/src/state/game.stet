@@ -1,6 +1,5 @@
 // The crossing that's being played.
 import storage
-import extra/undo
 import widgets/dialog
 import ../picture/playback { Playback }
 import ../rules/book
@@ -8,17 +7,18 @@ import ../rules/chapters { chapters }
 import ../rules/code
 import ../rules/grid { Wind }
 import ../rules/hoopoe { Advice }
-import ../rules/journey { Day, Journey }
+import ../rules/journey { Day }
 import ../rules/limits
 import ../rules/made { Made, is_par }
+import ../rules/play { Play }
 import ../rules/tale { Tale, TaleId }
 import ./saved
 import ./shelf
 import ./sound
 
-pub var tale = chapters[0]
-pub var journey = Journey(@tale.crossing)
-var history = undo.History<Journey>.new()
+var opened = Play(chapters[0])
+pub live tale = @opened.tale
+pub live journey = @opened.journey
 
 // The day that's being acted out. The journey has it already.
 pub var acting: Playback? = none
@@ -38,7 +38,7 @@ live is_blowing = @acting is some(playback) and playback.blowing() < 1.0
 // The latest hint, for as long as it applies.
 pub var advice: Advice? = none
 
-pub live can_undo = @history.can_undo()
+pub live can_undo = @opened.can_undo()
 
 // A journey's result goes in the records under the open tale's name.
 tested claim @journey.crossing == @tale.crossing
@@ -98,7 +98,7 @@ live other_tabs = storage.watch(shelf.prefix, on.outside_change: follow_shelf())
 fn follow_shelf() {
   if @tale.id is not :made(_) { return }
   if find(@tale.id) is some(found) {
-    @tale = found
+    @opened.tale = found
   } else {
     open(chapters[0], saved.winds_on(chapters[0].id))
     fall_still()
@@ -113,19 +113,7 @@ pub fn begin(chosen: Tale) {
   settle()
 }
 
-fn open(chosen: Tale, winds: [Wind]) {
-  @tale = chosen
-  @journey = Journey(chosen.crossing)
-  @history.clear()
-  for wind in winds { _ = advance(wind) }
-}
-
-fn advance(wind: Wind) -> Day? {
-  before = copy @journey
-  day = try @journey.release(wind)
-  @history.record(before)
-  day
-}
+fn open(chosen: Tale, winds: [Wind]) { @opened = Play(chosen, winds) }
 
 pub fn aim(wind: Wind?) { @aimed = wind }
 
@@ -136,7 +124,7 @@ pub fn ask_hoopoe() {
 
 pub fn release(wind: Wind) {
   // A wind that's refused stays aimed, so that the page can say why.
-  day = advance(wind) else return aim(wind)
+  day = @opened.release(wind) else return aim(wind)
   settle()
   sound.play_day(@journey.crossing, day)
   if not prefers_stillness() { act_out(day) }
@@ -178,13 +166,9 @@ fn fall_still() {
 }
 
 pub fn take_back() {
-  if @history.undo(edit @journey) { settle() }
+  if @opened.take_back() { settle() }
 }
 
-// This can be undone too, so that a slip of the hand costs nothing.
 pub fn start_over() {
-  if @journey.days.is_empty() { return }
-  @history.record(@journey)
-  @journey = Journey(@tale.crossing)
-  settle()
+  if @opened.start_over() { settle() }
 }
