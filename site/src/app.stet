@@ -91,8 +91,13 @@ view Workshop() {
 }
 
 view Header() {
-  <header>
+  <header class.trial={game.is_trial}>
     <h1>"Wells Under Walking Dunes"</h1>
+    if game.is_trial {
+      <button id="back" on.click={bench.come_back()}>
+        <Icon name={icons.arrow_left}/>"Back to the workshop"
+      </button>
+    }
     <button class="ghost" aria-label="Crossings" on.click={@shows_contents = true}>
       <Icon name={icons.map}/><span class="wide-only">"Crossings"</span>
     </button>
@@ -110,12 +115,12 @@ view Header() {
 }
 
 view Heading() {
-  <hgroup>
-    <p class="which" class.own={game.tale.id is :made(_)}>
+  <hgroup class.trial={game.is_trial}>
+    <p class="which" class.own={game.tale.id is :made(_) and not game.is_trial}>
       match game.tale.id {
         :chapter(number) => "Crossing {number} of {chapters.size}"
         :mirage(date) => "{locale.date(date, style: :long)}"
-        :made(_) => "Your crossing"
+        :made(_) => if game.is_trial { "Trial" } else { "Your crossing" }
       }
     </p>
     <h2>{game.tale.title}</h2>

@@ -21,12 +21,12 @@ fn expect_in_sight(tab: BrowserTab, selector: Str, count: Int) {
   }
 }
 
-test "the draft's desert, the tools, Undo, Keep and the verdict are in sight together" {
+test "the draft's desert, the tools, Undo, Try it, Keep and the verdict are in sight together" {
   set_time_limit(120s)
   tab = open_game(has_touch: true)
   start_draft(tab)
   expect verdict(tab).starts_with("Par 3, ")
-  expect_in_sight(tab, "canvas, .tools > *, .actions > *, #verdict", count: 11)
+  expect_in_sight(tab, "canvas, .tools > *, .actions > *, #verdict", count: 12)
 }
 
 test "the longest titles leave the desert, the water, the winds and Undo in sight" {

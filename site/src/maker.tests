@@ -33,6 +33,15 @@ pub fn keep_as(tab: BrowserTab, title: Str) {
   tab.click("Keep")
 }
 
+pub fn try_it(tab: BrowserTab) {
+  expect verdict(tab).starts_with("Par ")
+  tab.click("Try it")
+}
+
+pub fn go_back(tab: BrowserTab) {
+  tab.click(css("header button", text: "Back to the workshop"))
+}
+
 // The winds clockwise from north, and then the waterskins.
 pub fn counts(tab: BrowserTab) -> Text {
   winds = ["north", "east", "south", "west"].map(wind => tab.value("Winds to the {wind}"))

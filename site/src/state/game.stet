@@ -1,4 +1,4 @@
-// The crossing that's being played.
+// The crossing that's being played, which is the open one or a trial of the draft.
 import storage
 import widgets/dialog
 import ../picture/playback { Playback }
@@ -12,13 +12,22 @@ import ../rules/limits
 import ../rules/made { Made, is_par }
 import ../rules/play { Play }
 import ../rules/tale { Tale, TaleId }
+import ../rules/trials { Trials }
 import ./saved
 import ./shelf
 import ./sound
 
 var opened = Play(chapters[0])
-pub live tale = @opened.tale
-pub live journey = @opened.journey
+pub live open_tale = @opened.tale
+
+// A trial is played in front of the open crossing, which waits as it was.
+var trial: Play? = none
+var trials = Trials()
+pub live is_trial = @trial is not none
+
+live in_hand = @trial else @opened
+pub live tale = @in_hand.tale
+pub live journey = @in_hand.journey
 
 // The day that's being acted out. The journey has it already.
 pub var acting: Playback? = none
@@ -38,7 +47,7 @@ live is_blowing = @acting is some(playback) and playback.blowing() < 1.0
 // The latest hint, for as long as it applies.
 pub var advice: Advice? = none
 
-pub live can_undo = @opened.can_undo()
+pub live can_undo = @in_hand.can_undo()
 
 // A journey's result goes in the records under the open tale's name.
 tested claim @journey.crossing == @tale.crossing
@@ -55,7 +64,7 @@ task resume {
     open(marked, bookmark.winds)
 
     // An earlier version of the page kept a journey in the bookmark alone.
-    saved.shelve(@tale.id, @journey)
+    saved.shelve(@open_tale.id, @opened.journey)
   } else {
     first = found else chapters[0]
     open(first, saved.winds_on(first.id))
@@ -80,7 +89,18 @@ pub fn find(id: TaleId) -> Tale? {
 pub fn adopt(made: Made) {
   shelf.put(made)
   open(made.tale(), saved.winds_on(made.id()))
-  settle()
+  save()
+}
+
+pub fn start_trial(made: Made) {
+  @trial = Play(made.tale(), @trials.winds_on(made.crossing))
+  fall_still()
+}
+
+pub fn leave_trial() {
+  if not @is_trial { return }
+  @trial = none
+  fall_still()
 }
 
 pub fn ask_to_remove(made: Made) {
@@ -89,31 +109,33 @@ pub fn ask_to_remove(made: Made) {
   if not await dialog.confirm(question, detail, accept: "Remove", is_destructive: true) { return }
   saved.forget(id)
   shelf.remove(id)
-  if id == @tale.id { begin(chapters[0]) }
+  if id == @open_tale.id { begin(chapters[0]) }
 }
 
 live other_tabs = storage.watch(shelf.prefix, on.outside_change: follow_shelf())
 
 // Another tab may have renamed the open crossing, or removed it.
 fn follow_shelf() {
-  if @tale.id is not :made(_) { return }
-  if find(@tale.id) is some(found) {
+  if @open_tale.id is not :made(_) { return }
+  if find(@open_tale.id) is some(found) {
     @opened.tale = found
   } else {
     open(chapters[0], saved.winds_on(chapters[0].id))
-    fall_still()
   }
 }
 
 // Choosing the crossing that's open changes nothing, unless another tab has played it since.
 pub fn begin(chosen: Tale) {
   winds = saved.winds_on(chosen.id)
-  if chosen.id == @tale.id and winds == @journey.winds_to_resume() { return }
+  if chosen.id == @open_tale.id and winds == @opened.journey.winds_to_resume() { return }
   open(chosen, winds)
-  settle()
+  save()
 }
 
-fn open(chosen: Tale, winds: [Wind]) { @opened = Play(chosen, winds) }
+fn open(chosen: Tale, winds: [Wind]) {
+  @opened = Play(chosen, winds)
+  if not @is_trial { fall_still() }
+}
 
 pub fn aim(wind: Wind?) { @aimed = wind }
 
@@ -122,9 +144,14 @@ pub fn ask_hoopoe() {
   if @advice is some(:blow(wind, _)) { aim(wind) }
 }
 
+// A trial and the open crossing take the same moves.
+fn play<R>(move: pure fn(edit Play) -> R) -> R {
+  if edit @trial is some(tried) { move(edit tried) } else { move(edit @opened) }
+}
+
 pub fn release(wind: Wind) {
   // A wind that's refused stays aimed, so that the page can say why.
-  day = @opened.release(wind) else return aim(wind)
+  day = play(it => it.release(wind)) else return aim(wind)
   settle()
   sound.play_day(@journey.crossing, day)
   if not prefers_stillness() { act_out(day) }
@@ -150,11 +177,15 @@ action act_out(day: Day) {
 
 // Follows each change that the player makes to the journey.
 fn settle() {
-  shelf.save_again(@tale.id)
+  if @trial is some(tried) { @trials.note(tried.journey) } else { save() }
+  fall_still()
+}
+
+fn save() {
+  shelf.save_again(@open_tale.id)
 
   // A tab that hasn't heard of a removal mustn't bring back the journey or the record.
-  if not shelf.has_lost(@tale.id) { saved.keep(@tale.id, @journey) }
-  fall_still()
+  if not shelf.has_lost(@open_tale.id) { saved.keep(@open_tale.id, @opened.journey) }
 }
 
 fn fall_still() {
@@ -166,9 +197,9 @@ fn fall_still() {
 }
 
 pub fn take_back() {
-  if @opened.take_back() { settle() }
+  if play(it => it.take_back()) { settle() }
 }
 
 pub fn start_over() {
-  if @opened.start_over() { settle() }
+  if play(it => it.start_over()) { settle() }
 }

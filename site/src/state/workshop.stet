@@ -25,7 +25,9 @@ pub live is_unsaved = @bench.has_failed
 
 // This is the tab's own, so a reload stays in the workshop, but a new tab doesn't open there.
 live door = storage.slot("workshop", false, area: :session, shows_notice: false)
-pub live is_open = @door.value
+
+// The door stays open during a trial, so that a reload comes back here.
+pub live is_open = @door.value and not game.is_trial
 
 // What the latest edit did to its square, or why it was refused.
 pub var report = ""
@@ -49,11 +51,13 @@ task judge {
 }
 
 pub fn enter() {
+  game.leave_trial()
   @report = ""
   @door.set(true)
 }
 
 pub fn leave() {
+  game.leave_trial()
   if @is_open { @door.set(false) }
 }
 
@@ -115,6 +119,10 @@ pub fn mark(tool: Tool, square: Square) {
 pub fn rename(title: Str) { revise(it => it.title = title, is_title: true) }
 pub fn set_winds(wind: Wind, count: Size) { revise(it => it.bag = it.bag.with_count(wind, count)) }
 pub fn set_skins(skins: Size) { revise(it => it.skins = skins) }
+
+pub fn try_out() {
+  if @draft.finished() is some(made) { game.start_trial(made) }
+}
 
 // The draft stays, so that the player can come back and change it some more.
 pub fn keep() {

@@ -4,6 +4,7 @@ import ../rules/draft { Tool }
 import ../rules/grid { Wind }
 import ../rules/limits { max_dune_size, max_of_each_wind, max_skins }
 import ../rules/sand { DuneSize }
+import ../state/game
 import ../state/workshop
 import ./board
 
@@ -13,14 +14,30 @@ fn keep() {
   Window.scroll("html", 0, 0)
 }
 
+fn try_out() {
+  workshop.try_out()
+  Window.scroll("html", 0, 0)
+}
+
+pub fn come_back() {
+  game.leave_trial()
+  Window.scroll("html", 0, 0)
+  Window.focus("try")
+}
+
 pub view Bench() {
+  live is_crossable = workshop.verdict is :crossable(_, _)
+
   <Tools/>
   <div class="actions">
     <button disabled={not workshop.can_undo} on.click={workshop.take_back()}>
       <Icon name={icons.undo_2}/>"Undo"
     </button>
     <button on.click={workshop.leave()}><Icon name={icons.door_open}/>"Leave"</button>
-    <button class="primary" disabled={workshop.verdict is not :crossable(_, _)} on.click={keep()}>
+    <button id="try" disabled={not @is_crossable} on.click={try_out()}>
+      <Icon name={icons.play}/>"Try it"
+    </button>
+    <button class="primary" disabled={not @is_crossable} on.click={keep()}>
       <Icon name={icons.check}/>"Keep"
     </button>
   </div>
@@ -28,7 +45,7 @@ pub view Bench() {
     id="verdict"
     role="status"
     aria-busy={workshop.verdict is :pending}
-    class.sound={workshop.verdict is :crossable(_, _)}
+    class.sound={@is_crossable}
   >
     for i, sentence in workshop.verdict.sentences() key i { <p>{sentence}</p> }
   </div>

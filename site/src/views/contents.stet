@@ -27,7 +27,7 @@ pub view Contents(on.close) {
   var used = saved.unfinished()
   live other_tabs =
     storage.watch(saved.journey_prefix, on.outside_change: @used = saved.unfinished())
-  live other_dates = book.other_mirages(@today, game.tale.id, @used.keys())
+  live other_dates = book.other_mirages(@today, game.open_tale.id, @used.keys())
 
   <Overlay title="The crossings" on.close={on.close()}>
     <p id="total">
@@ -120,7 +120,7 @@ view Drafting(on.choose) {
       </button>
     }
     <button on.click={start(none)}>"Start a blank draft"</button>
-    <button on.click={start(game.tale)}>"Copy the open crossing"</button>
+    <button on.click={start(game.open_tale)}>"Copy the open crossing"</button>
   </div>
 }
 
@@ -179,7 +179,7 @@ view Mirage(date: Date, is_today: Bool = false, used: Int?, on.choose) {
 }
 
 view Choice(id: TaleId, title: Str, caption: Str, stars: Int?, used: Int?, on.choose) {
-  live is_open = id == game.tale.id
+  live is_open = id == game.open_tale.id
 
   // Another tab may just have removed it.
   fn choose() {

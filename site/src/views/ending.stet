@@ -2,6 +2,7 @@
 import ../rules/book
 import ../rules/tale { stars_for }
 import ../state/game
+import ./bench
 import ./stars { Stars }
 
 pub view Ending(on.browse) {
@@ -29,7 +30,11 @@ view Arrival(on.browse) {
     </p>
     <div class="row">
       <button on.click={game.start_over()}>"Cross again"</button>
-      if book.after(game.tale.id) is some(next) {
+      if game.is_trial {
+        <button class="primary" autofocus on.click={bench.come_back()}>
+          "Back to the workshop"
+        </button>
+      } else if book.after(game.tale.id) is some(next) {
         <button class="primary" autofocus on.click={game.begin(next)}>"Next crossing"</button>
       } else {
         <button class="primary" autofocus on.click={on.browse()}>"All crossings"</button>
