@@ -22,6 +22,16 @@ h1 {
   letter-spacing: 0.01em;
 }
 
+/* The way back from a trial stays in sight, on a band as wide as the window, even if the page is scrolled. */
+header.trial { position: sticky; top: 0; z-index: 1; border-image: linear-gradient(var(--night) 0 0) fill 0 / 0 / 0 100vw; }
+#back { flex: none; }
+
+/* In a narrow window it takes the place of the game's name, which a screen reader still has. */
+@media (max-width: 60rem), (max-height: 36rem) {
+  .trial h1 { position: absolute; width: 1px; height: 1px; overflow: hidden; clip-path: inset(50%); }
+  #back { margin-inline-end: auto; }
+}
+
 main {
   display: grid;
   grid-template: "picture title" auto "picture controls" 1fr / minmax(0, 1fr) 22rem;
@@ -36,6 +46,7 @@ h2 { margin: 0; font-size: 1.65rem; line-height: 1.15; }
 h2 { display: -webkit-box; -webkit-box-orient: vertical; -webkit-line-clamp: 2; overflow: clip; overflow-wrap: anywhere; }
 p { margin: 0; line-height: 1.3; }
 .which { color: var(--gold); font-size: 0.7rem; letter-spacing: 0.12em; text-transform: uppercase; }
+.trial .which { width: fit-content; padding-inline: 0.5rem; border-radius: 1rem; background: var(--gold); color: var(--night); font-weight: 700; }
 
 .frame {
   grid-area: picture;
@@ -73,6 +84,7 @@ p { margin: 0; line-height: 1.3; }
   h1 { font-size: 1.05rem; }
   hgroup { display: flex; flex-flow: row-reverse wrap; justify-content: space-between; align-items: baseline; }
   .own { display: none; }
+  hgroup.trial { flex-wrap: nowrap; gap: 0.5rem; }
   h2 { margin-inline-end: auto; font-size: 1.1rem; }
   main { grid-template: "title" "picture" "controls" / minmax(0, 1fr); gap: 0.25rem 0.5rem; }
   .frame { width: min(100%, var(--picture)); margin-inline: auto; padding: 2px; border-radius: 11px; }

@@ -1,7 +1,7 @@
 // The workshop and the player's own crossings, in small windows and under random use.
 import test_tabs { BrowserTab, css }
-import ./maker { start_draft, verdict }
-import ./player { link_to, open_game }
+import ./maker { press_button, start_draft, try_it, verdict }
+import ./player { blow, link_to, open_game, open_title, supplies }
 import ./rules/examples { salt_road }
 
 with test_tabs
@@ -41,12 +41,51 @@ test "the longest titles leave the desert, the water, the winds and Undo in sigh
   expect not tab.overflows_horizontally(css("dialog"))
 }
 
+test "a trial's mark and its way back are in sight with them, under the longest titles" {
+  set_time_limit(120s)
+  tab = open_game(has_touch: true)
+  tab.visit(link_to(each("W".repeat(40), "Wide Words ".repeat(3) + "Wear On"), salt_road))
+  start_draft(tab)
+  try_it(tab)
+  parts = "header button, .which, h2, canvas, #water, .winds button, .tools button"
+  expect_in_sight(tab, parts, count: 15)
+  expect tab.is_visible("Trial") and tab.is_visible("Back to the workshop")
+}
+
+test "the way back is in sight at a trial's end, and when the page is scrolled" {
+  set_time_limit(120s)
+  tab = open_game(has_touch: true)
+  tab.visit(link_to("Salt", salt_road))
+  start_draft(tab)
+  try_it(tab)
+  blow(tab, each("north north west south", "east south west"))
+  expect_in_sight(tab, "header, .ending", count: 2)
+  tab.resize(360, 560)
+  tab.scroll_by(css("html"), 0, 1000)
+  expect tab.bounding_box(css("h2")).y < 0.0 and tab.bounding_box("Crossings").y == 0.0
+  expect tab.bounding_box(css("#back")).y == 0.0
+}
+
+test "a trial is opened, played and left by keyboard alone" {
+  set_time_limit(120s)
+  tab = open_game()
+  tab.resize(360, 560)
+  start_draft(tab)
+  expect verdict(tab).starts_with("Par 3, ")
+  press_button(tab, "Try it")
+  tab.press("up")
+  expect supplies(tab)[2] == "1 · par 3"
+  press_button(tab, "Back to the workshop")
+  expect open_title(tab) == "The workshop" and tab.is_focused("Try it")
+}
+
 test "How to play explains the workshop and its keys" {
   tab = open_game()
   tab.click("How to play")
   expect tab.texts(css("dialog h3")) == ["The workshop"]
   expect tab.has_text(css("dialog"), "Copy link")
     and tab.has_text(css("dialog"), "Sweep a dune away")
+  expect tab.has_text(css("dialog"), "Try it lets you play")
 }
 
 test "random clicks and reloads break nothing in the workshop" {

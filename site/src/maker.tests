@@ -75,6 +75,11 @@ pub fn tab_to(tab: BrowserTab, target: Str) {
   panic("Tab never reaches it")
 }
 
+pub fn press_button(tab: BrowserTab, target: Str) {
+  tab_to(tab, target)
+  tab.press("enter")
+}
+
 pub fn make_salt_road_by_touch(tab: BrowserTab) {
   for (column, row) in [(4, 7), (4, 6), (4, 5), (5, 5), (5, 4), (5, 3), (5, 2), (5, 1)] {
     tab.tap(square(column, row))

@@ -1,8 +1,8 @@
 // The verdict on a draft, and keeping it.
 import test_tabs { BrowserTab, css, in_row }
 import ./maker {
-  counts, heap, keep_as, make_salt_road_by_keys, make_salt_road_by_touch, mark, report,
-  salt_road_in_words, square, start_draft, tab_to, verdict,
+  counts, heap, keep_as, make_salt_road_by_keys, make_salt_road_by_touch, mark, press_button,
+  report, salt_road_in_words, square, start_draft, tab_to, verdict,
 }
 import ./player { blow, choose, in_words, link_to, open_game, open_title, supplies, yours }
 import ./rules/examples { salt_road }
@@ -27,11 +27,6 @@ fn expect_salt_road_plays(tab: BrowserTab) {
   expect yours(tab) == ["par 4, The Salt Road, 3 stars"]
   tab.click("Crossings")
   expect tab.texts(css("#total")) == ["You have 0 of 36 stars."]
-}
-
-fn press_button(tab: BrowserTab, target: Str) {
-  tab_to(tab, target)
-  tab.press("enter")
 }
 
 test "The Salt Road is made and kept by keyboard alone" {

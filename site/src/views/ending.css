@@ -17,12 +17,13 @@
 h3 { margin: 0; color: var(--gold); font-size: 1.5rem; }
 p { margin: 0; line-height: 1.3; text-wrap: balance; }
 .prize { display: grid; font-size: 2rem; }
+.row { justify-content: center; }
 
 /* On a very small picture, the card needs all the room that there is. */
 @container (max-width: 19rem) {
   .ending { inset: 0 0 auto; gap: 0.3rem; width: 100%; padding: 0.5rem 0.2rem; font-size: 0.85rem; }
   h3, .prize { font-size: 1.1rem; }
-  .row { --gap: 0.3rem; justify-content: center; }
+  .row { --gap: 0.3rem; }
   button { padding-inline: 0.3rem; font-size: 0.75rem; }
 }
 

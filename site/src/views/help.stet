@@ -64,6 +64,12 @@ view Making() {
     "ways make it. If it can be crossed, Keep adds it to your crossings, whose stars are apart from "
     "the chapters'. To rename one, copy it, change just its title and keep it."
   </p>
+  <p>
+    <b>"Try it "</b>
+    "lets you play such a draft first, as a trial. Back to the workshop finds the draft as you left "
+    "it, and trying again picks the trial up. A trial saves nothing, and a reload forgets it. But if "
+    "you keep the draft, your best arrival on it becomes its record, unless you have a better one."
+  </p>
   <p>"To send one to a friend, press Copy link in the list. The link has none of your play."</p>
   <shortcuts.Sheet class="wide-only" commands={board.commands}/>
 }
