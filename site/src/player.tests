@@ -1,5 +1,5 @@
 // What the page tests do and see.
-import test_tabs { BrowserTab, TestColor, css, open_blank_tab, wait }
+import test_tabs { BrowserTab, TestColor, css, in_row, open_blank_tab, wait }
 import ./rules/crossing { Crossing }
 import ./rules/link
 
@@ -37,6 +37,13 @@ pub fn yours(tab: BrowserTab) -> List<Text> {
 
   tab.click("Close")
   rows
+}
+
+pub fn remove(tab: BrowserTab, title: Str, answer: Str = "Remove") {
+  tab.click("Crossings")
+  tab.click(in_row(title, "Remove"))
+  tab.click(css("dialog.confirm button", text: answer))
+  tab.click("Close")
 }
 
 pub fn all_stored(tab: BrowserTab) -> Map<Text, Text?> {

@@ -1,18 +1,13 @@
 // Sending and removing the player's own crossings, and what other tabs and damage do to them.
-import test_tabs { BrowserTab, css, in_row }
-import ./player { all_stored, blow, choose, link_to, open_game, open_title, supplies, yours }
+import test_tabs { BrowserTab, css }
+import ./player {
+  all_stored, blow, choose, link_to, open_game, open_title, remove, supplies, yours,
+}
 import ./rules/chapters { chapters }
 import ./rules/examples { salt_road }
 import ./state/copying { Copier }
 
 with test_tabs
-
-fn remove(tab: BrowserTab, title: Str, answer: Str = "Remove") {
-  tab.click("Crossings")
-  tab.click(in_row(title, "Remove"))
-  tab.click(css("dialog.confirm button", text: answer))
-  tab.click("Close")
-}
 
 fn keys_of_own(tab: BrowserTab) -> List<Text> {
   all_stored(tab).filter((key, text) => "{key} {text else ""}".contains("made")).keys()

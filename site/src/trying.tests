@@ -1,9 +1,12 @@
 // Trying a draft before it's kept.
 import test_tabs { BrowserTab, css }
 import ./maker {
-  go_back, make_salt_road_by_touch, mark, salt_road_in_words, start_draft, try_it, verdict,
+  go_back, keep_as, make_salt_road_by_touch, mark, salt_road_in_words, start_draft, try_it, verdict,
 }
-import ./player { blow, in_words, narration, open_game, open_title, supplies, yours }
+import ./player {
+  blow, in_words, link_to, narration, open_game, open_title, remove, supplies, yours,
+}
+import ./rules/examples { salt_road }
 
 with test_tabs
 
@@ -57,7 +60,7 @@ test "a lost trial is still lost when it's tried again, and isn't carried over" 
   expect yours(tab) == ["par 4, The Salt Road, 0 stars"]
 }
 
-test "an arrival's card leads back to the workshop, and the next trial starts afresh" {
+test "a trial that has arrived starts afresh, and the best arrival is the kept draft's record" {
   set_time_limit(240s)
   tab = draft_salt_road()
   try_it(tab)
@@ -67,6 +70,58 @@ test "an arrival's card leads back to the workshop, and the next trial starts af
   tab.click(css(".ending button", text: "Back to the workshop"))
   try_it(tab)
   expect supplies(tab)[2] == "0 · par 4" and tab.is_disabled("Undo")
+  blow(tab, "north north west south")
+  tab.click("Cross again")
+  blow(tab, "north north west east south")
+  tab.click("Cross again")
+  blow(tab, "west")
+  go_back(tab)
+  tab.click("Keep")
+  expect supplies(tab)[2] == "0 · par 4" and yours(tab) == ["par 4, The Salt Road, 3 stars"]
+  tab.reload()
+  expect supplies(tab)[2] == "0 · par 4" and yours(tab) == ["par 4, The Salt Road, 3 stars"]
+  tab.click("Crossings")
+  expect tab.texts(css("#total")) == ["You have 0 of 36 stars."]
+}
+
+test "a kept crossing's journey stays out of its trial, and the better record of the two stands" {
+  set_time_limit(240s)
+  (short, long) = ("north north west south", "north north west east south")
+  (kept, tried, stars) = each((short, long, 3), (long, short, 2))
+  tab = draft_salt_road()
+  keep_as(tab, "The Salt Road")
+  blow(tab, kept)
+  tab.click("Cross again")
+  blow(tab, "west")
+  start_draft(tab, "Go on with your draft")
+  try_it(tab)
+  expect supplies(tab)[2] == "0 · par 4"
+  blow(tab, tried)
+  expect yours(tab) == ["par 4, The Salt Road, 1 wind used, {stars} stars"]
+  go_back(tab)
+  tab.click("Keep")
+  expect supplies(tab)[2] == "1 · par 4"
+  expect yours(tab) == ["par 4, The Salt Road, 1 wind used, 3 stars"]
+}
+
+test "an arrival goes to its own crossing alone, only when that's kept, and only once" {
+  set_time_limit(240s)
+  tab = draft_salt_road()
+  try_it(tab)
+  blow(tab, "north north west south")
+  go_back(tab)
+  tab.type("Waterskins", "4")
+  keep_as(tab, "Wet")
+  tab.visit(link_to("Sent", salt_road))
+  expect yours(tab) == ["par 4, Sent, 0 stars", "par 4, Wet, 0 stars"]
+
+  start_draft(tab)
+  keep_as(tab, "Dry")
+  expect yours(tab) == ["par 4, Dry, 3 stars", "par 4, Wet, 0 stars"]
+  remove(tab, "Dry")
+  start_draft(tab, "Go on with your draft")
+  keep_as(tab, "Dry")
+  expect yours(tab) == ["par 4, Dry, 0 stars", "par 4, Wet, 0 stars"]
 }
 
 test "Try it is offered just when Keep is, and a reload forgets the trial and opens the workshop" {

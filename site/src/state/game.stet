@@ -103,6 +103,10 @@ pub fn leave_trial() {
   fall_still()
 }
 
+pub fn record_best_trial(made: Made) {
+  if @trials.take_best(made.crossing) is some(best) { saved.note_arrival(made.id(), best) }
+}
+
 pub fn ask_to_remove(made: Made) {
   (id, question) = (made.id(), "Remove “{made.title}”?")
   detail = "Its journey and its stars will go with it."

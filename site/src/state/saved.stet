@@ -73,8 +73,12 @@ fn save_winds(tale: TaleId, winds: [Wind]) {
   }
 }
 
-pub fn keep(tale: TaleId, journey: Journey) {
+pub fn note_arrival(tale: TaleId, journey: Journey) {
   if journey.fate() == :arrived { @records.change(it => it.note(tale, journey)) }
+}
+
+pub fn keep(tale: TaleId, journey: Journey) {
+  note_arrival(tale, journey)
   shelve(tale, journey)
   @bookmark_slot.set(Bookmark { tale, winds: journey.winds() })
 }

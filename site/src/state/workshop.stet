@@ -128,6 +128,7 @@ pub fn try_out() {
 pub fn keep() {
   made = @draft.finished() else return
   game.adopt(made)
+  game.record_best_trial(made)
   id = made.id()
   @bench.change(it => it.source = id)
   leave()
