@@ -44,6 +44,9 @@ claim never uses Storage.set except [
 claim never uses saved.forget except [game.ask_to_remove]
 claim never uses shelf.remove except [game.ask_to_remove]
 
+// A trial's arrival waits until its draft is kept.
+claim never uses game.record_best_trial except [workshop.keep]
+
 var shows_contents = false
 var shows_help = false
 

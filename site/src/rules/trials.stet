@@ -1,5 +1,6 @@
 // What's remembered of the drafts that have been tried. It goes by the crossing's code, as a
-// journey does, so a trial never passes to a draft that has become another crossing.
+// journey does, so a trial never passes to a draft that has become another crossing. That
+// no two crossings share a code is `code.codes_differ`.
 import ./code { Code }
 import ./crossing { Crossing }
 import ./grid { Wind }
@@ -29,7 +30,7 @@ pub fn Trials.note(edit self, journey: Journey) {
 
   // Trying one draft neither costs another its trial or its arrival, nor gives it one.
   claim every other: Crossing {
-    other == journey.crossing
+    code.write(other) == code.write(journey.crossing)
       or (@winds_on(other) == (old self).winds_on(other)
         and @fewest_winds(other) == (old self).fewest_winds(other))
   }
@@ -46,7 +47,9 @@ pub fn Trials.take_best(edit self, crossing: Crossing) -> Journey? {
   claim result?.days.size == (old self).fewest_winds(crossing) and @fewest_winds(crossing) is none
 
   // Nobody gets stars for a trial that didn't arrive, or that crossed some other desert.
-  claim if result is some(best) { best.fate() == :arrived and best.crossing == crossing }
+  claim if result is some(best) {
+    best.fate() == :arrived and code.write(best.crossing) == code.write(crossing)
+  }
 
   @arrivals.swap_remove(code.write(crossing))
 }

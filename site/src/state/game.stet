@@ -50,7 +50,7 @@ pub var advice: Advice? = none
 pub live can_undo = @in_hand.can_undo()
 
 // A journey's result goes in the records under the open tale's name.
-tested claim @journey.crossing == @tale.crossing
+tested claim @journey.crossing == @tale.crossing and @opened.journey.crossing == @open_tale.crossing
 tested claim if @tale.id is :made(word) { code.read(word) == @journey.crossing }
 
 // Neither a hint nor a day's acting outlives the position that it was for.
@@ -93,11 +93,15 @@ pub fn adopt(made: Made) {
 }
 
 pub fn start_trial(made: Made) {
+  claim never uses Storage
+
   @trial = Play(made.tale(), @trials.winds_on(made.crossing))
   fall_still()
 }
 
 pub fn leave_trial() {
+  claim never uses Storage
+
   if not @is_trial { return }
   @trial = none
   fall_still()
@@ -141,9 +145,15 @@ fn open(chosen: Tale, winds: [Wind]) {
   if not @is_trial { fall_still() }
 }
 
-pub fn aim(wind: Wind?) { @aimed = wind }
+pub fn aim(wind: Wind?) {
+  claim never uses Storage
+
+  @aimed = wind
+}
 
 pub fn ask_hoopoe() {
+  claim never uses Storage
+
   @advice = hoopoe.advise(@journey)
   if @advice is some(:blow(wind, _)) { aim(wind) }
 }
@@ -154,6 +164,8 @@ fn play<R>(move: pure fn(edit Play) -> R) -> R {
 }
 
 pub fn release(wind: Wind) {
+  claim never uses Storage except [save_move]
+
   // A wind that's refused stays aimed, so that the page can say why.
   day = play(it => it.release(wind)) else return aim(wind)
   settle()
@@ -181,8 +193,15 @@ action act_out(day: Day) {
 
 // Follows each change that the player makes to the journey.
 fn settle() {
-  if @trial is some(tried) { @trials.note(tried.journey) } else { save() }
+  if @trial is some(tried) { @trials.note(tried.journey) } else { save_move() }
   fall_still()
+}
+
+// A move reaches storage by this alone, so a trial's moves save nothing.
+fn save_move() {
+  proved require @trial is none
+
+  save()
 }
 
 fn save() {
@@ -201,9 +220,13 @@ fn fall_still() {
 }
 
 pub fn take_back() {
+  claim never uses Storage except [save_move]
+
   if play(it => it.take_back()) { settle() }
 }
 
 pub fn start_over() {
+  claim never uses Storage except [save_move]
+
   if play(it => it.start_over()) { settle() }
 }
