@@ -185,3 +185,17 @@ test "while storage is full a trial still plays, and its record lasts for the vi
   tab.click("Keep")
   expect yours(tab) == ["par 3, The First Knot, 3 stars"]
 }
+
+test "a double click on the card's way back doesn't edit the square that's under it" {
+  set_time_limit(120s)
+  tab = open_game()
+  tab.resize(360, 560)
+  tab.visit(link_to("Salt", salt_road))
+  start_draft(tab)
+  tab.click("Dune")
+  try_it(tab)
+  blow(tab, "north north west south")
+  before = all_stored(tab)
+  tab.double_click(css(".ending button", text: "Back to the workshop"))
+  expect open_title(tab) == "The workshop" and all_stored(tab) == before
+}

@@ -1,6 +1,6 @@
 // Opening a link, and playing the crossing that it brings.
 import test_tabs { css }
-import ./maker { start_draft, verdict }
+import ./maker { go_back, start_draft, try_it, verdict }
 import ./player { all_stored, blow, choose, link_to, open_game, open_title, supplies, yours }
 import ./rules/bag { Bag }
 import ./rules/chapters { chapters }
@@ -95,7 +95,7 @@ test "a chapter's exact copy has forecasts, hints and Undo, and its own journey 
   expect yours(tab) == ["par 3, The First Knot, 3 stars"]
 }
 
-test "a crossing with the most stages, winds and ways opens, and has a hint and a verdict" {
+test "a crossing with the most stages, winds and ways opens, and has a hint, a verdict and a trial" {
   set_time_limit(120s)
   bag = Bag { north: 3, east: 3, south: 3, west: 3 }
   bare = chart.read(0, "e e e e e e/e n n n n n n", dunes: "", bag: bag, skins: 6)
@@ -106,4 +106,11 @@ test "a crossing with the most stages, winds and ways opens, and has a hint and 
   expect tab.has_text(css("#narrator"), "The town is 12 days off.")
   start_draft(tab)
   expect verdict(tab) == "Par 12, in 369,600 ways."
+  try_it(tab)
+  tab.click("Hint")
+  expect tab.has_text(css("#narrator"), "The town is 12 days off.")
+  blow(tab, "north east south west ".repeat(3))
+  go_back(tab)
+  tab.click("Keep")
+  expect yours(tab) == ["par 12, Bare, 3 stars"]
 }
