@@ -2,7 +2,7 @@
 
 A puzzle on a canvas. You guide a caravan, and carry a bag of winds. Each day you release one, and every dune in the desert moves. If that leaves the next stage of the road clear, the caravan walks it. Reach the town before the water runs out, with as few winds as you can.
 
-There are twelve crossings, and a new one, the Mirage, for each date. The browser keeps your stars, and your unfinished journey on each of them. In the workshop you can make crossings of your own, and send them to friends as links.
+There are twelve crossings, and a new one, the Mirage, for each date. The browser keeps your stars, and your unfinished journey on each of them. In the workshop you can make crossings of your own, try them, and send them to friends as links.
 
 - **Release a wind** with its button, an arrow key, or a drag across the desert.
 - **Foresee it** first by pointing at its button, with Shift and an arrow, or by holding the drag.
@@ -40,6 +40,8 @@ These are proved, for every desert and every wind, short of an integer overflow.
 - The search for a verdict says that a crossing can't be crossed only if that's so, and otherwise gives its par and exactly how many lists of winds make par. A draft is only given what was found for its own crossing.
 - **A link is never read as another crossing or title than it was written for.** That the page writes it for the right one, that it does open, and that a cut or changed one is refused, are only tested.
 - **Two of your crossings have the same code just when they're the same crossing,** whatever order their dunes were placed in. Journeys and records are kept by that code, and whatever has been saved, what's found under a code is that code's crossing. Saving or removing a crossing's entry touches no other key, and forgetting its record changes no other record.
+- **Playing a trial changes nothing that's saved, the draft included.** Starting or leaving one, a forecast and a hint never reach storage, and a wind, Undo and Start over reach it only when there's no trial. That a trial's keys and buttons lead to just those is only tested.
+- Each crossing's trial keeps its own winds, unless it has arrived, and its own arrival with the fewest winds. What's handed over for a record is that arrival, on a crossing with the same code, and it's handed over once. Only Keep asks for it. That the page notes each move, and passes on the right crossing, is only tested.
 
 The proofs say nothing of what the page shows, with one exception: the numeral that's handed to the brush for a dune is the size of the scene's dune in that place. Building the scene, and what the brush then paints, are only tested.
 
@@ -59,8 +61,11 @@ These are only tested.
 - The list with 365 unfinished Mirages. Its speed was measured by hand, at about a third of a second.
 - The workshop, by keys alone and by touch at 360 by 560: its edits, Undo, picture, words and verdicts, and when it asks before starting another draft.
 - Keeping, renaming, sending and removing, with several tabs, with damage, and with a browser that won't save or copy. That removing asks first.
+- **A trial plays exactly as the kept crossing does.** They share their code, and two tabs take the same random keys and show the same words and figures.
+- Going back and trying again, by keys too, and the trial's layout on small phones. That the open crossing waits as it was, and what other tabs, links, removals and a reload do to a trial.
+- That Copy link gives its own row's crossing, and not the open one.
 - A link of the first version still opens. One is pinned, which was worked out apart from the program.
-- After every event in the page tests: the journey is on the open tale's crossing, which for one of your own is the one that its code names, and any hint or day that's being acted out is up to date.
+- After every event in the page tests: the journey is on its tale's crossing, which for a trial or one of your own is the one that its code names, and any hint or day that's being acted out is up to date.
 
 The scenery was checked by eye. Nobody has listened to the sound, and the tests only show that it raises no error. No rule above relies on a check at run time, though a number's range or an index is guarded there where the compiler can't prove it safe.
 
@@ -117,6 +122,7 @@ These were timed by hand in Chromium. Twelve winds have only 369,600 orders, and
 |-|-|-|
 | A verdict | 0.1 s | 0.35 s |
 | A hint | 0.04 s | 0.15 s |
+| Try it, on the one with twelve stages | 0.1 s | 0.45 s |
 | Opening a link, with the page's load | 0.2 s | 0.55 s |
 | Refusing a forged link of 1.3 MB | 0.9 s | 2.7 s |
 | The list with 100 of the slowest crossings, first in a visit | 1.9 s | 7.6 s |
@@ -135,7 +141,8 @@ Where the ticket was silent:
 - A trial and its best arrival go by the crossing, as a journey and a record do. So a new title keeps them, any other edit has a trial of its own, and undoing that edit brings the earlier one back.
 - Going back counts as leaving the crossing, so a Start over can't be undone after that.
 - Keeping hands the best arrival over, so it doesn't come back if the crossing is removed and kept again. Opening a link to the same crossing doesn't take it.
-- A trial goes on if another tab edits the draft, if a crossing is removed, or if a link is refused. The list's three buttons for drafts lead to the workshop.
+- A trial goes on if another tab edits the draft, if a crossing is removed, or if a link is refused. The list's three buttons for drafts lead to the workshop, and "Copy the open crossing" copies that one, and not the trial.
+- "Back to the workshop" is at the top of the page, where it stays if the page is scrolled. In a small window it takes the place of the game's name.
 
 ## Reading the desert
 
