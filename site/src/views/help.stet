@@ -70,6 +70,8 @@ view Making() {
     "it, and trying again picks the trial up. A trial saves nothing, and a reload forgets it. But if "
     "you keep the draft, your best arrival on it becomes its record, unless you have a better one."
   </p>
-  <p>"To send one to a friend, press Copy link in the list. The link has none of your play."</p>
+  <p>
+    "To send a crossing to a friend, press Copy link in the list. The link has none of your play."
+  </p>
   <shortcuts.Sheet class="wide-only" commands={board.commands}/>
 }
