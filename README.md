@@ -19,36 +19,56 @@ It's written in Stet, whose pages are experimental, and has only been tried in C
 
 These are proved, for every desert and every wind, short of an integer overflow.
 
+One gap runs through them all. It's only tested that the page gives each rule the right crossing and winds, that its keys and buttons lead to the right rule, and that the answer is then shown, saved and read back.
+
+Sand and water:
+
 - **The total sand never changes,** in one wind or over a whole journey.
 - **A merged dune is the sum of its parts.** After a wind, each square holds exactly the sand that was blown to it.
 - **Size alone decides how far a dune travels:** three squares for a 1, two for a 2, and one for anything larger, straight downwind and round the edges. It only stops short by catching up with a larger dune and becoming part of it, and that one goes its own full distance. No dune passes through another.
 - **The caravan refills just when it stops by a well that's uncovered** after that day's wind. On any other day it uses one waterskin.
 - The caravan walks one stage if none of it is under sand, and otherwise stays.
-- A wind can be released just when it's in the bag and the caravan is on the road with water left. Each one leaves the bag, adds just its own day to the journey, and leaves the crossing as it was.
-- A journey's days lead from the outset to the present by these rules, so the same winds on the same crossing always end in the same position.
-- A wind's forecast is exactly the day that it brings.
-- A way that the solver finds reaches the town, and none is shorter. If it finds none, there's none with the winds that are left.
-- A hint gives the first wind and the length of a shortest way. If there's no way, it gives the fewest days to undo. On a crossing that can be made, there's a hint until the caravan arrives.
-- Only an arrival is noted as a record. Its crossing's record becomes the lesser of the old one and the winds used, and no other crossing's record is changed or invented. No two crossings share a record, and nor do two dates' Mirages. That the page names the crossing that was really played is only tested.
-- Saving a crossing's journey writes under that crossing's key alone, and no two crossings share a key. What's read back from a key names the same crossing. A journey's winds are offered for resuming unless it has arrived. That the page passes the right crossing and replays the right winds is only tested.
-- Given the unfinished journeys, the other dates' Mirages that are offered are just those and the open one, newest first. Finding the unfinished journeys is only tested.
-- The parts of a merge in a forecast are as many as the dunes that land there, and add up to the merged dune. Its label is only tested.
-- Par earns three stars, one wind more earns two, and any more earns one.
-- A Mirage can be crossed in its par, which is a wind for each stage, and in no fewer. It has also passed the search's check for haste. That the check is right is only tested, and the search isn't proved to end.
-- **A crossing from the workshop, a link or storage keeps the limits, and can be crossed in its par and in no fewer.** Any title and crossing that keep the limits and can be crossed are accepted. That the page plays just the crossing that it was given is only tested.
-- A crossing is faulted for a limit just when it breaks that limit, and a draft that has no fault keeps them all. Which squares are blamed, and that a draft's road, camps and wells become the right stages, are only tested.
-- The search for a verdict says that a crossing can't be crossed only if that's so, and otherwise gives its par and exactly how many lists of winds make par. A draft is only given what was found for its own crossing.
-- **A link is never read as another crossing or title than it was written for.** That the page writes it for the right one, that it does open, and that a cut or changed one is refused, are only tested.
-- **Two of your crossings have the same code just when they're the same crossing,** whatever order their dunes were placed in. Journeys and records are kept by that code, and whatever has been saved, what's found under a code is that code's crossing. Saving or removing a crossing's entry touches no other key, and forgetting its record changes no other record.
-- **Playing a trial changes nothing that's saved, the draft included.** Starting or leaving one, a forecast and a hint never reach storage, and a wind, Undo and Start over reach it only when there's no trial. That a trial's keys and buttons lead to just those is only tested.
-- Each crossing's trial keeps its own winds, unless it has arrived, and its own arrival with the fewest winds. What's handed over for a record is that arrival, on a crossing with the same code, and it's handed over once. Only Keep asks for it. That the page notes each move, and passes on the right crossing, is only tested.
+- A wind can be released just when it's in the bag and the caravan is on the road with water left. It leaves the bag, and adds one day to the journey.
+- The same winds on the same crossing always end in the same position.
 
-The proofs say nothing of what the page shows, with one exception: the numeral that's handed to the brush for a dune is the size of the scene's dune in that place. Building the scene, and what the brush then paints, are only tested.
+Forecasts, hints and stars:
+
+- A wind's forecast is exactly the day that it brings. For each merge it has a part for every dune that lands there, and they add up to the merged dune.
+- A way that the solver finds reaches the town, and none is shorter. If it finds none, there's none with the winds that are left.
+- A hint gives the first wind and the length of a shortest way. If there's no way, it gives the fewest days to undo. If the crossing can be crossed at all, there's a hint until the caravan arrives.
+- Par earns three stars, one wind more earns two, and any more earns one.
+- A Mirage can be crossed in its par, which is a wind for each stage, and in no fewer. The search for one isn't proved to end.
+
+Records and journeys:
+
+- Only an arrival makes a record. The record becomes the lesser of the old one and the winds used, and no other crossing's record is changed or invented. Forgetting one record changes no other.
+- No two crossings share a record or a saved journey, and nor do two dates' Mirages. Saving one journey doesn't overwrite another.
+- A journey is offered for resuming unless it has arrived.
+- Another date's Mirage is listed just when it's unfinished or open, newest first. Finding the unfinished ones is only tested.
+
+Your own crossings:
+
+- **A crossing from the workshop, a link or storage keeps the limits, and can be crossed in its par and in no fewer.**
+- The check that they all go through accepts any title and crossing that keep the limits and can be crossed, and names a limit just when it's broken. Which squares it blames is only tested.
+- A draft has some steps before that check, which are only tested: turning its road, camps and wells into stages, and faulting a stray or second well. So it's only tested that every sound draft can be tried and kept.
+- A verdict says that a crossing can't be crossed only if that's so. Otherwise it gives the par, and exactly how many lists of winds make par. A draft never gets a verdict that was found for a different crossing.
+- **A link that arrives whole is never read as another crossing or title than it was written for.** That it does open, and that a cut or changed one is refused, are only tested.
+- **Two of your crossings are saved as one just when they're the same crossing,** whatever order their dunes were placed in. Saving or removing one doesn't overwrite another.
+
+Trials:
+
+- **Playing a trial changes nothing that's saved, the draft included.** That covers starting it, its winds, forecasts, hints, Undo and Start over, and going back to the workshop.
+- Each crossing's trial remembers its own winds, unless it has arrived, and its own best arrival. Playing one trial changes no other.
+- Only Keep makes a record of a trial. It's given the best arrival on that same crossing, and only once. That it then saves the record, and leaves other trials alone, is only tested.
+
+One rule is checked on every read: a saved journey, or a crossing of your own, is ignored if it's filed under another crossing's name.
+
+Of the picture, just one thing is proved: the numeral that's sent to be painted on a dune is that dune's size. Where the dunes are put, and what's then painted, are only tested.
 
 These are only tested.
 
 - Every chapter, every Mirage of 2027 and those of some random dates are well laid out, and have the solver's answer as their par.
-- **A Mirage takes thought.** None of those Mirages is crossed by a hasty guide, who each day takes the wind that leaves the most water, then the one that gets farthest, and then the first clockwise from north. A guide who breaks those ties another way may be lucky (see below).
+- **A Mirage takes thought.** None of those Mirages is crossed by a hasty guide, who each day takes the wind that leaves the most water, then the one that gets farthest, and then the first clockwise from north. Every Mirage is proved to have passed a check for this, but that the check is right is only tested. A guide who breaks those ties another way may be lucky (see below).
 - **A date's Mirage stays the same,** since its saved winds and record depend on that. All of 2027's are pinned, and no other year's.
 - What the canvas shows, read from its pixels: every chapter's road, camps and wells, and which camp each well is joined to. In a few chapters, the dunes and their numerals, the caravan, the next stage, and a forecast's arrows, sums and marks. In each chapter's first forecasts, that every well that will be open shows clear water.
 - For random lines of dunes, each arrow joins its dune's two squares, keeps off any well's water, and runs along no other arrow.
@@ -67,7 +87,7 @@ These are only tested.
 - A link of the first version still opens. One is pinned, which was worked out apart from the program.
 - After every event in the page tests: the journey is on its tale's crossing, which for a trial or one of your own is the one that its code names, and any hint or day that's being acted out is up to date.
 
-The scenery was checked by eye. Nobody has listened to the sound, and the tests only show that it raises no error. No rule above relies on a check at run time, though a number's range or an index is guarded there where the compiler can't prove it safe.
+The scenery was checked by eye. Nobody has listened to the sound, and the tests only show that it raises no error. A number's range or an index is checked at run time where the compiler can't prove it safe.
 
 ## Where the brief was silent
 
