@@ -1,5 +1,50 @@
 # Reviews
 
+## January 8, 2027, a second look, at 453e53a
+
+Three more small bugs were found, all in what can be seen or reached. None loses work, or gives a wrong position, par or record. The code is as it was for the review below, so that one's three bugs are still open.
+
+### What was tried
+
+All of it was on the release build, in Chromium. Touch, languages, clocks and high contrast were emulated.
+
+- 1,800 random steps on the twelve chapters and twelve Mirages from 1969 to 2500, beside a new model of the rules. Dunes, water, par, hints, and the words of each forecast and day's report all agreed.
+- 3,736 random keys, clicks, links and reloads in three tabs, two of them animated. There was no error, no chapter or Mirage lost its record, and no removed crossing left anything behind.
+- Six languages with their time zones and calendars, and midnight while the list is open.
+- Back and Forward after a link, and going Back to a page after another tab had changed its records, crossings and draft.
+- Keys under a dialog or in a field, a held Enter, a pinch, a right click during a drag, and double clicks and taps in the list.
+- 260 edits undone, a title of 100,000 characters, a damaged draft, and a search whose files are slow or missing.
+- Forecasts with merges at the edges, the longest messages in small windows, large fonts and high contrast.
+
+### Bugs, worst first
+
+**1. In the smallest windows, a forecast's words hide the top of the desert.**
+
+- Input: At 568 by 320, on The Two Sisters, blow west, and hold a drag to the north.
+- Right answer: The forecast shows the 3 landing at (5, 1), as it does at 667 by 375. README.md says that the whole desert is in sight from 320 by 320 up.
+- What it did: The words cover most of row 1, and that dune with it. At 320 by 320 they cover nearly three of the seven rows. They're clear of the squares at 360 by 560.
+
+**2. With high contrast on, the workshop's numbers can't be read.**
+
+- Input: At 1280 by 800, with `forced-colors: active`, light or dark, copy The First Knot.
+- Right answer: The fields show 3 of each wind, 6 waterskins and a dune size of 1, as they do without it. Nothing else in the workshop gives the winds or the water.
+- What it did: The dune size is blank, and the other five fields show only a sliver of their digit.
+
+**3. In the smallest window, the workshop's message blocks taps on the squares under it.**
+
+- Input: At 320 by 320, copy The First Knot. With the Road tool, tap (1, 4), which is refused, and then (5, 1).
+- Right answer: The road goes on to (5, 1), as the message invites, and as it does without the first tap. README.md says that the whole desert is in sight at this size.
+- What it did: Nothing. The message covers row 1 and half of row 2, including the road's end that it names, and neither waiting nor tapping it clears it. The same square can be tapped at 568 by 320 and 360 by 560.
+
+### For the owner to decide
+
+Each was seen. README.md is silent on them.
+
+- **Coming back to the tab shows a forecast that nobody asked for.** Click East, move the pointer away, and visit another tab. On returning, the dunes stand where another east wind would put them, with its arrows.
+- **Two rows can both say "The link is copied."** Copy one crossing's link and then another's. The first still says so, though the clipboard can hold only the second.
+- **A damaged draft turns blank without a word.** Cut its saved text short, and reload. The old text is set aside in storage, but the page doesn't say so.
+- **Z doesn't undo on a Russian keyboard,** where that key types "я".
+
 ## January 8, 2027, at c92d826
 
 Three small bugs were found. None gives a wrong position, par or record.
