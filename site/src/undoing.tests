@@ -1,7 +1,9 @@
 // Each Undo in the workshop takes back exactly one edit, the latest.
+import random { Rng }
 import test_tabs { BrowserTab }
-import ./maker { keep_as, start_draft, verdict }
-import ./player { in_words, open_game }
+import ./maker { counts, keep_as, square, start_draft, verdict }
+import ./player { in_words, link_to, open_game }
+import ./rules/examples { salt_road }
 
 with test_tabs
 
@@ -54,4 +56,74 @@ test "Undo still works after another tab has kept the draft, which is no edit" {
   expect first.is_enabled("Undo")
   first.click("Undo")
   expect first.value("Title") == "The First Knot"
+}
+
+fn shown(tab: BrowserTab) -> List<Text> { [tab.value("Title"), counts(tab)] + in_words(tab) }
+
+// One stay in the title. Any part of it may leave the title as it was, and so may the whole.
+fn type_at_random(tab: BrowserTab, edit rng: Rng) {
+  tab.focus("Title")
+  for _ in 0..=rng.below(2) {
+    title = tab.value("Title")
+    match rng.below(5) {
+      0 => for key in ["end", "x"] { tab.press(key) }
+      1 => for key in ["end", "x", "backspace"] { tab.press(key) }
+      2 => type_over_last_letter(tab, title[title.size - 1..])
+      3 => {
+        tab.press("ctrl+a")
+        tab.paste("Title", title)
+      }
+      else => tab.paste("Title", "y")
+    }
+  }
+}
+
+// Some of these are refused, and some change nothing.
+fn edit_at_random(tab: BrowserTab, edit rng: Rng) {
+  match rng.below(5) {
+    0..=2 => type_at_random(tab, edit rng)
+    3 => tab.press_in(square(1, 1), ["1", "2", "0", "w", "c"][rng.below(5)])
+    else => tab.type("Waterskins", "{5 + rng.below(2)}")
+  }
+}
+
+// None of these is an edit. A link takes the title's field away while it may still have the focus.
+fn look_away(tab: BrowserTab, edit rng: Rng) {
+  match rng.below(6) {
+    0 => tab.click("Leave")
+    1 => tab.visit(link_to("Salt", salt_road))
+    else => return tab.focus("Road")
+  }
+
+  start_draft(tab, "Go on with your draft")
+}
+
+test "whatever the edits, Undo goes back through each draft that they made, and no other" {
+  set_time_limit(300s)
+  tab = open_game()
+  tab.resize(400, 700)
+  start_draft(tab)
+  var rng = random.new(1), earlier = List<List<Text>>()
+  for _ in 0..10 {
+    for _ in 0..=rng.below(5) {
+      before = shown(tab)
+      edit_at_random(tab, edit rng)
+      if shown(tab) != before { earlier.push(before) }
+      expect tab.is_disabled("Undo") == earlier.is_empty()
+      look_away(tab, edit rng)
+    }
+
+    for _ in 0..min(rng.below(3), earlier.size) {
+      tab.click("Undo")
+      expect shown(tab) == earlier.pop()
+    }
+  }
+
+  expect earlier.size >= 5
+  for before in reverse earlier {
+    tab.click("Undo")
+    expect shown(tab) == before
+  }
+
+  expect tab.is_disabled("Undo")
 }
