@@ -52,6 +52,7 @@ Your own crossings:
 - The check that they all go through accepts any title and crossing that keep the limits and can be crossed, and names a limit just when it's broken. Which squares it blames is only tested.
 - A draft has some steps before that check, which are only tested: turning its road, camps and wells into stages, and faulting a stray or second well. So it's only tested that every sound draft can be tried and kept.
 - A verdict says that a crossing can't be crossed only if that's so. Otherwise it gives the par, and exactly how many lists of winds make par. A draft never gets a verdict that was found for a different crossing.
+- Each edit that changes the draft adds one step of Undo, however many there are, and more typing in the title adds none. Undo takes back just the latest step, which always changes the draft. When a run of typing ends is only tested.
 - **A link that arrives whole is never read as another crossing or title than it was written for.** That it does open, and that a cut or changed one is refused, are only tested.
 - **Two of your crossings are saved as one just when they're the same crossing,** whatever order their dunes were placed in. Saving or removing one doesn't overwrite another.
 
@@ -80,6 +81,7 @@ These are only tested.
 - That what players have already saved is still understood, and that damage to one record or journey costs no other.
 - The list with 365 unfinished Mirages. Its speed was measured by hand, at about a third of a second.
 - The workshop, by keys alone and by touch at 360 by 560: its edits, Undo, picture, words and verdicts, and when it asks before starting another draft.
+- After random edits, typing and pastes, Undo goes back through each draft that they made.
 - Keeping, renaming, sending and removing, with several tabs, with damage, and with a browser that won't save or copy. That removing asks first.
 - **A trial plays exactly as the kept crossing does.** They share their code, and two tabs take the same random keys and show the same words and figures.
 - Going back and trying again, by keys too, and the trial's layout on small phones. That the open crossing waits as it was, and what other tabs, links, removals and a reload do to a trial.
@@ -112,7 +114,8 @@ The scenery was checked by eye. Nobody has listened to the sound, and the tests 
 ## Making a crossing
 
 - **The limits.** The road starts in the bottom row, on no dune, and ends in the top row. It steps north, east, south or west, and never crosses itself or an edge. It has 1 to 12 stages, each of 1 to 3 squares. Each stage ends at a camp, which may have one well, off the road and directly beside that camp and no other. There are up to 24 dunes of sizes 1 to 9, 0 to 3 of each wind, and 1 to 6 waterskins. The title has 1 to 40 characters, after trimming.
-- **The draft.** There's one, which starts blank or as a copy of the open crossing's outset, and survives a reload. Starting another asks first if that would lose work. Edits can be undone.
+- **The draft.** There's one, which starts blank or as a copy of the open crossing's outset, and survives a reload. Starting another asks first if that would lose work.
+- **Undo** takes back exactly one edit, the latest, and every edit that changed the draft can be undone. Typing in the title is one edit, until you leave the field or make another edit.
 - **The verdict** names each broken limit and its squares, or says that the draft can't be crossed, or gives its par and how many lists of winds make par. Editing never waits for it, and an earlier draft's is never shown.
 - **Keeping** takes a draft that's within the limits and can be crossed. It opens, and is listed under "Your crossings", newest first. It has its own journey, record and stars, which aren't among the 36.
 - Two of your crossings are the same if their roads, camps, wells, dunes, winds and waterskins are. Keeping the same one again only renames it.
@@ -126,7 +129,8 @@ Where the ticket was silent:
 - The road's end is always a camp, and its start is none, so a well may stand beside the start as long as it's beside one camp.
 - A road that would jump or start above the bottom row, a camp off the road and a 25th dune are refused. The fields offer only numbers within the limits. Anything else is named in the verdict. Choosing a square of the road with the Road tool cuts the road back to there, or takes up its last square.
 - A title's characters are Unicode code points, so an emoji that's made of several counts as several. A title that's too wide for two lines is cut short above the desert, and is whole in the list.
-- A draft is work unless it's blank, or is still the same as the crossing that it was copied from or last kept as. It stays after it's kept. Tabs share it, and Undo doesn't reach back past a reload or another tab's edit. A reload stays in the workshop.
+- A draft is work unless it's blank, or is still the same as the crossing that it was copied from or last kept as. It stays after it's kept. Tabs share it, and Undo doesn't reach back past its start, a reload or another tab's edit. A reload stays in the workshop.
+- Going to another tab or window counts as leaving the title's field. Typing that ends with the title as it began is no edit, and nor is keeping the draft.
 - To rename a crossing, copy it, change its title and keep it. It keeps its place in the list.
 - If another tab removes the open crossing, The First Knot opens here too. A crossing that was lost to damage gets its journey and record back if it's kept or sent again.
 
@@ -175,4 +179,4 @@ Where the ticket was silent:
 
 In site/src, rules/ has the rules, the solver and the crossings, with no vars or views. state/ has what the page remembers, picture/ paints the canvas, and views/ has the markup. The fast search is rules/bits.stet, and rules/scout.stet proves that it follows the game's rules.
 
-The page uses Stet's look, icons, dialog, shortcuts and extra/undo. It leaves out tooltips and toasts, since a forecast has to follow a drag or a key too, and a day's report has to stay until the next. The crossings are a grid of buttons with nothing to sort, so they don't use extra/data_table, and nor do the workshop's squares, which are bare buttons over the picture. Its tools are buttons and not tabs, since they share one picture. Each journey, and each of your own crossings, has its own key in `Storage`, and isn't in `storage.records`, because a crossing has to resume at once, and records load a moment after the page.
+The page uses Stet's look, icons, dialog, shortcuts and extra/undo. The workshop's Undo is a plain list instead, since a step there has to be dropped if its typing is rubbed out, and so that its rules can be proved. The page leaves out tooltips and toasts, since a forecast has to follow a drag or a key too, and a day's report has to stay until the next. The crossings are a grid of buttons with nothing to sort, so they don't use extra/data_table, and nor do the workshop's squares, which are bare buttons over the picture. Its tools are buttons and not tabs, since they share one picture. Each journey, and each of your own crossings, has its own key in `Storage`, and isn't in `storage.records`, because a crossing has to resume at once, and records load a moment after the page.

@@ -58,6 +58,18 @@ test "Undo still works after another tab has kept the draft, which is no edit" {
   expect first.value("Title") == "The First Knot"
 }
 
+test "Undo stops at another tab's edit, even one that this tab didn't hear of" {
+  set_time_limit(120s)
+  tab = open_game()
+  start_draft(tab, "Start a blank draft")
+  tab.press("5")
+  tab.store(:local, "draft", `{"draft":{"title":"Theirs"}}`, is_heard: false)
+  if each(false, true) { tab.press("6") }
+  tab.click("Undo")
+  expect tab.value("Title") == "Theirs" and in_words(tab) == ["There's no road yet."]
+  expect tab.is_disabled("Undo")
+}
+
 fn shown(tab: BrowserTab) -> List<Text> { [tab.value("Title"), counts(tab)] + in_words(tab) }
 
 // One stay in the title. Any part of it may leave the title as it was, and so may the whole.
@@ -105,7 +117,7 @@ test "whatever the edits, Undo goes back through each draft that they made, and 
   start_draft(tab)
   var rng = random.new(1), earlier = List<List<Text>>()
   for _ in 0..10 {
-    for _ in 0..=rng.below(5) {
+    for _ in 0..5 {
       before = shown(tab)
       edit_at_random(tab, edit rng)
       if shown(tab) != before { earlier.push(before) }

@@ -2,9 +2,9 @@
 import json { Json }
 import storage
 import worker
-import extra/undo
 import widgets/dialog
 import ../rules/draft { Draft, Tool }
+import ../rules/edits { Edits }
 import ../rules/grid { Square, Wind }
 import ../rules/tale { Tale, TaleId }
 import ../rules/verdict as verdicts { Finding }
@@ -14,11 +14,10 @@ import ./game
 data Bench { draft: Draft = Draft {}, source: TaleId? = none }
 Bench is Json
 
-var history = undo.History<Draft>.new()
+var history = Edits(Draft {})
 pub live can_undo = @history.can_undo()
 
-// Undo mustn't erase another tab's work.
-live bench = storage.slot("draft", Bench {}, shows_notice: false, on.outside_change: forget_edits())
+live bench = storage.slot("draft", Bench {}, shows_notice: false, on.outside_change: catch_up())
 pub live draft = @bench.value.draft
 pub live has_draft = @bench.found is not none
 pub live is_unsaved = @bench.has_failed
@@ -31,9 +30,6 @@ pub live is_open = @door.value and not game.is_trial
 
 // What the latest edit did to its square, or why it was refused.
 pub var report = ""
-
-// A run of typing in the title is undone as one edit.
-var is_typing = false
 
 var finding: Finding? = none
 pub live verdict = verdicts.on(@draft, @finding)
@@ -61,9 +57,8 @@ pub fn leave() {
   if @is_open { @door.set(false) }
 }
 
-fn forget_edits() {
-  @history.clear()
-  @is_typing = false
+fn catch_up() {
+  @history.catch_up(@draft)
   @report = ""
 }
 
@@ -89,7 +84,7 @@ pub fn start(original: Tale?) -> Bool {
 
   fresh = original.map(tale => Draft.of(tale.title, tale.crossing)) else Draft {}
   @bench.set(Bench { draft: fresh, source: original?.id })
-  forget_edits()
+  @history = Edits(fresh)
   enter()
   true
 }
@@ -102,8 +97,8 @@ fn revise<E>(make_edit: pure fn(edit Draft) fails E, is_title: Bool = false) fai
     was
   })
 
-  if before != @draft and not (is_title and @is_typing) { @history.record(before) }
-  @is_typing = is_title
+  @history.catch_up(before)
+  @history.note(@draft, is_title)
   @report = ""
 }
 
@@ -117,6 +112,7 @@ pub fn mark(tool: Tool, square: Square) {
 }
 
 pub fn rename(title: Str) { revise(it => it.title = title, is_title: true) }
+pub fn end_typing() { @history.end_typing() }
 pub fn set_winds(wind: Wind, count: Size) { revise(it => it.bag = it.bag.with_count(wind, count)) }
 pub fn set_skins(skins: Size) { revise(it => it.skins = skins) }
 
@@ -136,9 +132,7 @@ pub fn keep() {
 
 pub fn take_back() {
   @bench.read_again()
-  var earlier = copy @draft
-  if not @history.undo(edit earlier) { return }
+  earlier = @history.take_back() else return
   @bench.change(it => it.draft = earlier)
-  @is_typing = false
   @report = "That's undone."
 }

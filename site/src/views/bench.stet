@@ -95,7 +95,15 @@ view ToolButton(tool: Tool, label: Str) {
 }
 
 view Fields() {
-  <label>"Title" <input value={workshop.draft.title} on.input={workshop.rename(value)}/></label>
+  <label>
+    "Title"
+    // Each return to the field starts a new edit. A field that's removed would hear no blur.
+    <input
+      value={workshop.draft.title}
+      on.focus={workshop.end_typing()}
+      on.input={workshop.rename(value)}
+    />
+  </label>
   <div class="counts">
     for wind in Wind.all {
       <Count
