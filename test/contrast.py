@@ -1,5 +1,5 @@
 #!/usr/bin/env python3
-# With high contrast on, each of the workshop's numbers shows whole.
+# Each of the workshop's numbers shows whole, with high contrast on or off.
 from chromium import Tab, button, css, open_browser
 
 # The width and height of what differs plainly between two pictures.
@@ -42,15 +42,25 @@ def expect_whole(tab, field, place):
     assert min(whole) > 0 and seen == whole, f"{place} shows {seen} of {whole} pixels"
 
 
+def expect_all_whole(tab, place):
+    for i in range(tab.run("document.querySelectorAll('select').length")):
+        field = f"document.querySelectorAll('select')[{i}]"
+        expect_whole(tab, field, (*place, tab.run(f"{field}.ariaLabel")))
+
+
 with open_browser() as browser:
     tab = Tab(browser)
-    tab.set_media({"forced-colors": "active", "prefers-reduced-motion": "reduce"})
     tab.click(button("Crossings"))
     tab.click(button("Copy the open crossing"))
-    numbers = {f"Winds to the {wind}": "3" for wind in ["north", "east", "south", "west"]}
-    for size in [(1280, 800), (360, 560)]:
-        tab.resize(*size)
-        for name, number in {**numbers, "Waterskins": "6", "Dune size": "1"}.items():
-            field = css(f'[aria-label="{name}"]')
-            assert tab.run(f"{field}.value") == number
-            expect_whole(tab, field, (size, name))
+    numbers = tab.run("[...document.querySelectorAll('select')].map(it => it.value).join(' ')")
+    assert numbers == "1 3 3 3 3 6", numbers
+
+    # A touch screen has larger controls. The sizes include the narrowest of each layout.
+    for has_touch in [False, True]:
+        tab.call("Emulation.setTouchEmulationEnabled", enabled=has_touch)
+        for forced, scheme in [("none", "dark"), ("active", "light"), ("active", "dark")]:
+            colors = {"forced-colors": forced, "prefers-color-scheme": scheme}
+            tab.set_media({**colors, "prefers-reduced-motion": "reduce"})
+            for size in [(1280, 800), (360, 560), (320, 320), (560, 320)]:
+                tab.resize(*size)
+                expect_all_whole(tab, (has_touch, forced, scheme, size))
