@@ -12,7 +12,7 @@ It's written in Stet, whose pages are experimental, and has only been tried in C
 
     stet run --watch                  # serves the page
     stet prove --thorough
-    stet test --thorough --scripts    # the page tests need Chromium
+    stet test --thorough --scripts    # the page tests need Chromium, and the scripts Python too
     stet release                      # writes the site to site/dist
 
 ## The rules
@@ -81,6 +81,7 @@ These are only tested.
 - That what players have already saved is still understood, and that damage to one record or journey costs no other.
 - The list with 365 unfinished Mirages. Its speed was measured by hand, at about a third of a second.
 - The workshop, by keys alone and by touch at 360 by 560: its edits, Undo, picture, words and verdicts, and when it asks before starting another draft.
+- That the workshop's numbers show whole, read from their pixels, in light and dark high contrast too. High contrast is emulated.
 - After random edits, typing and pastes, Undo goes back through each draft that they made.
 - Keeping, renaming, sending and removing, with several tabs, with damage, and with a browser that won't save or copy. That removing asks first.
 - **A trial plays exactly as the kept crossing does.** They share their code, and two tabs take the same random keys and show the same words and figures.
@@ -172,11 +173,12 @@ Where the ticket was silent:
 
 - **Without sight.** A screen reader can read the journey's present position in words: the caravan's square, the squares of each stage still to walk, each well's square and camp and whether it's buried, and each dune's size and square. Columns count 1 to 8 from the west, and rows 1 to 7 from the north. It isn't announced with each wind.
 - **On a small phone.** The whole desert, the water, the winds and Undo are in sight together from 360 by 560 up, and sideways from 667 by 375 up. In a small window the story and the lesson go below them.
+- **With high contrast on,** the workshop's winds, water and dune size each show whole.
 - **After a loss,** its card hides no square. On a small picture it leaves out the storyteller's line.
 - **In a forecast,** each dune has its own arrow, a merge shows its sum, such as 1+3, clear of its numeral, and a well that will be open has nothing over its water.
 
 ## The code
 
-In site/src, rules/ has the rules, the solver and the crossings, with no vars or views. state/ has what the page remembers, picture/ paints the canvas, and views/ has the markup. The fast search is rules/bits.stet, and rules/scout.stet proves that it follows the game's rules.
+In site/src, rules/ has the rules, the solver and the crossings, with no vars or views. state/ has what the page remembers, picture/ paints the canvas, and views/ has the markup. The fast search is rules/bits.stet, and rules/scout.stet proves that it follows the game's rules. The scripts in test/ drive the built site in Chromium, for what a page test can't do.
 
 The page uses Stet's look, icons, dialog, shortcuts and extra/undo. The workshop's Undo is a plain list instead, since a step there has to be dropped if its typing is rubbed out, and so that its rules can be proved. The page leaves out tooltips and toasts, since a forecast has to follow a drag or a key too, and a day's report has to stay until the next. The crossings are a grid of buttons with nothing to sort, so they don't use extra/data_table, and nor do the workshop's squares, which are bare buttons over the picture. Its tools are buttons and not tabs, since they share one picture. Each journey, and each of your own crossings, has its own key in `Storage`, and isn't in `storage.records`, because a crossing has to resume at once, and records load a moment after the page.

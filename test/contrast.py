@@ -55,6 +55,9 @@ with open_browser() as browser:
     numbers = tab.run("[...document.querySelectorAll('select')].map(it => it.value).join(' ')")
     assert numbers == "1 3 3 3 3 6", numbers
 
+    # Each screenshot is quicker without the desert.
+    tab.run(f"{css('canvas')}.style.visibility = 'hidden'")
+
     # A touch screen has larger controls. The sizes include the narrowest of each layout.
     for has_touch in [False, True]:
         tab.call("Emulation.setTouchEmulationEnabled", enabled=has_touch)

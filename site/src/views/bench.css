@@ -15,3 +15,6 @@ button { flex: 1 1 auto; min-width: 0; padding-inline: 0.3rem; touch-action: man
 label { gap: 0.1rem; color: var(--faded); font-size: 0.7rem; letter-spacing: 0.12em; text-transform: uppercase; }
 input, select { width: 100%; min-width: 0; color: var(--parchment); font-size: 1rem; letter-spacing: normal; }
 .counts { display: grid; grid-template-columns: repeat(5, minmax(0, 1fr)); gap: 0.25rem; }
+
+/* In high contrast the browser draws its own arrow, beside the room that's kept for the look's. */
+@media (forced-colors: active) { select { padding-inline: 0.3rem 0; } }
