@@ -75,6 +75,7 @@ These are only tested.
 - For random lines of dunes, each arrow joins its dune's two squares, keeps off any well's water, and runs along no other arrow.
 - **The desert in words is the journey's present position,** after every step of two tabs' random play, and against answers worked out by hand. No real screen reader has been tried.
 - In windows from 320 by 320 up, the whole desert is painted, and is in sight without scrolling, and a loss's card hides no square. From the sizes given below, the water, the winds and Undo are in sight with it.
+- In fourteen windows, no words lie over a square during a forecast, a refused wind, a loss, a failed save or a message in the workshop, and the newest can be read without scrolling.
 - The page's words and figures, its three endings, gestures, keys and Undo.
 - Letting go of a drag releases its wind only if that's still the one that's aimed. So after a key such as H or Z, it releases nothing unless the pointer has moved again.
 - **Nothing done on one crossing changes another's journey, and a resumed journey is where its winds lead from the outset.** Two tabs play at random beside a plain model.
@@ -173,6 +174,8 @@ Where the ticket was silent:
 
 - **Without sight.** A screen reader can read the journey's present position in words: the caravan's square, the squares of each stage still to walk, each well's square and camp and whether it's buried, and each dune's size and square. Columns count 1 to 8 from the west, and rows 1 to 7 from the north. It isn't announced with each wind.
 - **On a small phone.** The whole desert, the water, the winds and Undo are in sight together from 360 by 560 up, and sideways from 667 by 375 up. In a small window the story and the lesson go below them.
+- **Words hide no square,** and take no touch that's meant for one, in any window from 320 by 320 up. A forecast's words and the workshop's messages stand in the sky, and the desert doesn't move for them. The notice of a failed save goes in the window's lower right corner, and so does the word on a missing wind once the journey is over.
+- **An arrival's card and the dialogs do lie over the desert.** They're taken to be outside that rule, since there's then no square to choose, and the card keeps the town in view where there's room.
 - **With high contrast on,** the workshop's winds, water and dune size each show whole.
 - **After a loss,** its card hides no square. On a small picture it leaves out the storyteller's line.
 - **In a forecast,** each dune has its own arrow, a merge shows its sum, such as 1+3, clear of its numeral, and a well that will be open has nothing over its water.

@@ -34,3 +34,7 @@ body {
   background: radial-gradient(ellipse at 40% 0%, #2b2760, var(--night) 70%) var(--night) no-repeat;
   min-height: 100dvh;
 }
+
+/* Stet's own notices, as of a failed save, keep to the one corner that the desert never reaches. */
+#notices { inset: auto 0.25rem 0.25rem auto; max-width: 17.5rem; padding: 0 0.6rem; font-size: 0.85rem; line-height: 1.15; }
+#notices > p { margin-block: 0.2rem; }

@@ -22,18 +22,3 @@ button {
 @media (hover: hover) { button:hover { background: rgb(255 255 255 / 0.3); } }
 button:focus-visible { outline: 3px solid #33307e; outline-offset: -3px; }
 button.blamed { border: 3px dashed #c2263c; background: rgb(194 38 60 / 0.2); }
-
-#report {
-  position: absolute;
-  inset: 0.4rem 0.4rem auto;
-  width: fit-content;
-  margin: 0 auto;
-  padding: 0.2rem 0.8rem;
-  border-radius: 1rem;
-  background: rgb(23 22 58 / 0.88);
-  line-height: 1.25;
-  text-align: center;
-  text-wrap: balance;
-}
-
-#report:empty { padding: 0; }

@@ -7,6 +7,7 @@ import ../rules/draft { Tool }
 import ../rules/grid { Square, Wind, columns, rows }
 import ../rules/limits { max_dune_size }
 import ../state/workshop
+import ./caption { Caption }
 import ./desert
 
 // The square that the keys act on, and the only one that Tab stops at.
@@ -71,7 +72,7 @@ pub view Board() {
         </div>
       }
     </div>
-    <p id="report" role="status">{workshop.report}</p>
+    <Caption><p id="report" role="status">{workshop.report}</p></Caption>
   </div>
 }
 

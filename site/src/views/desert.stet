@@ -6,6 +6,7 @@ import ../picture/picture
 import ../rules/grid { Wind }
 import ../rules/words
 import ../state/game
+import ./caption { Caption }
 
 // Gives the canvas a pixel for each of the screen's, so that its lines are sharp.
 fn fit(canvas: HTMLCanvasElement) {
@@ -85,11 +86,12 @@ pub view Desert() {
     on.pointerup={let_go(event)}
     on.pointercancel={cancel_aim()}
   ></canvas>
-  <div aria-live="polite">
+  // An ending's card may stand in the sky.
+  <Caption aria-live="polite" is_sky_taken={game.journey.fate() != :traveling}>
     if game.foreseen is some(day) {
       <p id="prediction">{words.prediction(game.journey.crossing, day)}</p>
     } else if game.aimed is some(wind) and not game.journey.now.bag.has(wind) {
       <p id="prediction">"The bag has no wind that blows {wind.name}."</p>
     }
-  </div>
+  </Caption>
 }

@@ -45,6 +45,13 @@ p { margin: 0; line-height: 1.3; text-wrap: balance; }
   .lost button { min-height: 2rem; padding-block: 0; }
 }
 
+/* Under the lowest it has to shrink, or a trial's top bar would hide its words. */
+@container (max-width: 17.5rem) {
+  .lost { gap: 0.1rem; padding-block: 0 0.15rem; }
+  .lost h3 { font-size: 0.85rem; }
+  .lost button { min-height: 1.5rem; outline-offset: 0; }
+}
+
 @media (prefers-reduced-motion: no-preference) {
   .ending { animation: rise 0.4s ease-out; }
   .lost { animation-name: appear; }
