@@ -81,6 +81,15 @@ class Tab:
             self.call("Input.dispatchMouseEvent", type=kind, button="left", clickCount=1, **at)
         self.settle()
 
+    def press(self, key, code, shift=False):
+        for kind in ["rawKeyDown", "keyUp"]:
+            keys = {"key": key, "windowsVirtualKeyCode": code, "modifiers": 8 if shift else 0}
+            self.call("Input.dispatchKeyEvent", type=kind, **keys)
+        self.settle()
+
+    def texts(self, selector):
+        return self.run(f"[...document.querySelectorAll({selector!r})].map(it => it.textContent)")
+
 
 # These two give the script for an element.
 def css(selector):
