@@ -6,6 +6,7 @@ There are twelve crossings, and a new one, the Mirage, for each date. The browse
 
 - **Release a wind** with its button, an arrow key, or a drag across the desert.
 - **Foresee it** first by pointing at its button, with Shift and an arrow, or by holding the drag.
+- Coming back to the tab or the window never starts a forecast, unless the pointer is then on a wind. Leaving it ends a drag, and the forecast of a wind that has the focus.
 - **Z** undoes, **R** starts over, and **H** asks the hoopoe for a hint. None of them costs a star.
 
 It's written in Stet, whose pages are experimental, and has only been tried in Chromium. Its search runs as WebAssembly, so a browser has to allow that.
@@ -77,6 +78,7 @@ These are only tested.
 - In windows from 320 by 320 up, the whole desert is painted, and is in sight without scrolling, and a loss's card hides no square. From the sizes given below, the water, the winds and Undo are in sight with it.
 - In fourteen windows, no words lie over a square during a forecast, a refused wind, a loss, a failed save or a message in the workshop, and the newest can be read without scrolling.
 - The page's words and figures, its three endings, gestures, keys and Undo.
+- Coming back from another real tab starts no forecast, after random clicks, taps, keys and drags.
 - Letting go of a drag releases its wind only if that's still the one that's aimed. So after a key such as H or Z, it releases nothing unless the pointer has moved again.
 - **Nothing done on one crossing changes another's journey, and a resumed journey is where its winds lead from the outset.** Two tabs play at random beside a plain model.
 - That what players have already saved is still understood, and that damage to one record or journey costs no other.

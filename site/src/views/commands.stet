@@ -3,6 +3,7 @@ import widgets/shortcuts { Command, Keys }
 import ../rules/grid { Wind }
 import ../state/game
 import ./desert
+import ./winds
 
 pub type Order = blow(Wind) | aim(Wind) | stop_aiming | undo | start_over | hint
 
@@ -26,6 +27,7 @@ fn command(id: Order, label: Text, keys: Keys) -> Command<Order> { Command { id,
 var listener = shortcuts.Listener()
 
 pub fn hear(event: KeyEvent) {
+  winds.hear_key()
   order = @listener.press(event, commands) else return
 
   // A key that's held down would empty the bag.

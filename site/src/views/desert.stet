@@ -71,6 +71,14 @@ fn let_go(event: PointerEvent) {
   if held.wind_toward(event.x, event.y) is some(wind) and wind == aimed { game.release(wind) }
 }
 
+// A button that comes up in another tab or window is never reported.
+task drop_grip {
+  loop {
+    await Window.wait_for(["blur"])
+    if @grip is not none { cancel_aim() }
+  }
+}
+
 pub fn cancel_aim() {
   @grip = none
   game.aim(none)
@@ -86,6 +94,7 @@ pub view Desert() {
     on.pointerup={let_go(event)}
     on.pointercancel={cancel_aim()}
   ></canvas>
+
   // An ending's card may stand in the sky.
   <Caption aria-live="polite" is_sky_taken={game.journey.fate() != :traveling}>
     if game.foreseen is some(day) {

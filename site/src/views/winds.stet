@@ -1,7 +1,15 @@
 // The bag, with a button on each side for the wind that blows that way.
+import browser
 import icons { Icon }
 import ../rules/grid { Wind }
 import ../state/game
+
+// The wind whose button lost the focus to nothing on the page, as it does when the tab is left. If
+// it gets the focus back before any key is pressed, that's the browser's doing and not the
+// player's.
+var left_focused: Wind? = none
+
+pub fn hear_key() { @left_focused = none }
 
 pub view Winds() {
   <div class="winds" role="group" aria-label="The bag of winds">
@@ -12,9 +20,15 @@ pub view Winds() {
 
 view WindButton(wind: Wind) {
   live left = game.journey.now.bag.count(wind)
+  var is_pointed_at = false
 
   fn stop_aiming() {
     if game.aimed == wind { game.aim(none) }
+  }
+
+  fn lose_focus(next: EventTarget?) {
+    @left_focused = if next is none { wind } else { none }
+    stop_aiming()
   }
 
   <button
@@ -24,11 +38,17 @@ view WindButton(wind: Wind) {
     disabled={not game.journey.allows(wind)}
     class.aimed={game.aimed == wind}
     on.click={game.release(wind)}
-    on.pointerenter={game.aim(wind)}
+    on.pointerenter={
+      @is_pointed_at = true
+      game.aim(wind)
+    }
     on.pointermove={if game.acting is none { game.aim(wind) }}
-    on.pointerleave={stop_aiming()}
-    on.focus={game.aim(wind)}
-    on.blur={stop_aiming()}
+    on.pointerleave={
+      @is_pointed_at = false
+      stop_aiming()
+    }
+    on.focus={if @left_focused != wind or @is_pointed_at { game.aim(wind) }}
+    on.blur={lose_focus(browser.event_of(event.handle)?.as<FocusEvent>()?.related_target)}
   >
     <span class="arrow"><Icon name={icons.arrow_big_up_dash}/></span>
     <strong>{wind.name}</strong>
