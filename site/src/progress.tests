@@ -1,6 +1,9 @@
 // Moving between crossings, and what's kept between visits.
 import test_tabs { BrowserTab, css, wait }
-import ./player { blow, choose, narration, open_game, painted_row, supplies }
+import ./player {
+  blow, choose, link_to, narration, open_game, open_title, painted_row, remove, supplies,
+}
+import ./rules/examples { salt_road }
 
 with test_tabs
 
@@ -90,6 +93,51 @@ test "a journey goes on after a reload, or after choosing the same crossing" {
   tab.click("Undo")
   tab.reload()
   expect supplies(tab) == ["5 of 6", "1 of 4", "1 · par 4"]
+}
+
+test "choosing the open crossing makes it the one that a reload opens, even if it has arrived" {
+  set_time_limit(120s)
+  (winds, figures, stars) = each(
+    ("east", "5 of 6, 0 of 3, 1 · par 3", 0),
+    ("north south east", "3 of 6, 3 of 3, 3 · par 3", 3),
+  )
+  (first, second) = (open_game(), open_game())
+  blow(first, winds)
+  choose(second, "The Last Wind")
+  choose(first, "The First Knot")
+  expect supplies(first).join(", ") == figures and first.count(css(".ending .earned")) == stars
+  first.reload()
+  expect open_title(first) == "The First Knot"
+  expect supplies(first).join(", ") == figures and first.count(css(".ending .earned")) == stars
+}
+
+test "choosing the open crossing leaves its Undo as it is" {
+  tab = open_game()
+  blow(tab, "east")
+  tab.click("Start over")
+  choose(tab, "The First Knot")
+  tab.click("Undo")
+  expect supplies(tab)[2] == "1 · par 3"
+}
+
+test "removing the open crossing chooses no other, so a reload opens the one that was last chosen" {
+  set_time_limit(120s)
+  (first, second) = (open_game(), open_game())
+  first.visit(link_to("Salt", salt_road))
+  choose(second, "The Last Wind")
+  remove(first, "Salt")
+  expect open_title(first) == "The First Knot"
+  first.reload()
+  expect open_title(first) == "The Last Wind"
+}
+
+test "a choice is saved even by a tab that didn't hear of the one before" {
+  tab = open_game()
+  blow(tab, "east")
+  tab.store(:local, "bookmark", `{"tale":{"chapter":12},"winds":[]}`, is_heard: false)
+  choose(tab, "The First Knot")
+  tab.reload()
+  expect open_title(tab) == "The First Knot" and supplies(tab)[2] == "1 · par 3"
 }
 
 test "a bookmark that makes no sense opens the first crossing" {
