@@ -1,4 +1,5 @@
 // Two tabs play at random, beside a plain model of what the README says is kept.
+import json
 import random { Rng }
 import test_tabs { BrowserTab, css }
 import time { Date }
@@ -10,6 +11,7 @@ import ./rules/mirage
 import ./rules/solver
 import ./rules/survey
 import ./rules/tale { Tale }
+import ./state/saved { Bookmark }
 
 with test_tabs
 
@@ -90,8 +92,10 @@ fn take_step(tab: BrowserTab, edit rng: Rng, edit seat: Seat, edit kept: Kept) {
       used = kept.winds.filter(it => it.size > 0).map(it => it.size.with_noun("wind", "winds"))
       expect tab.texts(css("dialog .used")) == used.map(it => "{it} used")
       tab.click(css("dialog strong", text: tales[tale].title))
-      if tale == seat.trip.tale and kept.winds[tale] == seat.trip.unfinished() { return }
-      seat = resumed(Trip { tale, winds: kept.winds[tale] })
+      if tale != seat.trip.tale or kept.winds[tale] != seat.trip.unfinished() {
+        seat = resumed(Trip { tale, winds: kept.winds[tale] })
+      }
+
       kept.latest = seat.trip
     }
     else => {
@@ -114,6 +118,12 @@ fn expect_shown(tab: BrowserTab, seat: Seat) {
   expect tab.is_disabled("Undo") == seat.earlier.is_empty()
 }
 
+// What a reload would open. Few of the steps are followed by one.
+fn expect_marked(tab: BrowserTab, latest: Trip) {
+  marked = json.decode<Bookmark>(tab.stored(:local, "bookmark") else "\{}")
+  expect marked == Bookmark { tale: tales[latest.tale].id, winds: latest.winds }
+}
+
 test "whatever two tabs do, each crossing resumes where its own last move left it" {
   set_time_limit(300s)
   tabs = [open_game(), open_game()]
@@ -124,6 +134,7 @@ test "whatever two tabs do, each crossing resumes where its own last move left i
     who = rng.below(2)
     take_step(tabs[who], edit rng, edit seats[who], edit kept)
     for i, seat in seats { expect_shown(tabs[i], seat) }
+    expect_marked(tabs[who], kept.latest)
     trip = seats[who].trip
     endings.add(tales[trip.tale].crossing.fate(trip.position()).name)
   }
