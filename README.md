@@ -80,7 +80,7 @@ These are only tested.
 - The page's words and figures, its three endings, gestures, keys and Undo.
 - Coming back from another real tab starts no forecast, after random clicks, taps, keys and drags.
 - Letting go of a drag releases its wind only if that's still the one that's aimed. So after a key such as H or Z, it releases nothing unless the pointer has moved again.
-- **Nothing done on one crossing changes another's journey, and a resumed journey is where its winds lead from the outset.** Two tabs play at random beside a plain model.
+- **Nothing done on one crossing changes another's journey, and a resumed journey is where its winds lead from the outset.** Two tabs play at random beside a plain model, which also says after every step what a reload would open.
 - That what players have already saved is still understood, and that damage to one record or journey costs no other.
 - The list with 365 unfinished Mirages. Its speed was measured by hand, at about a third of a second.
 - The workshop, by keys alone and by touch at 360 by 560: its edits, Undo, picture, words and verdicts, and when it asks before starting another draft.
@@ -110,7 +110,7 @@ The scenery was checked by eye. Nobody has listened to the sound, and the tests 
 - Each chapter, and each date's Mirage, keeps its own unfinished journey. Opening a crossing resumes it, and Undo steps back through its days. A lost journey counts as unfinished. A crossing that was left after arriving starts afresh.
 - The list shows the winds used on each unfinished journey. Under today's Mirage it offers any other date's, newest first, while that has an unfinished journey of a day or more, or is the open one. That includes a later date's, as after a change of time zone.
 - Tabs share their records and journeys. Play in one never disturbs another crossing's. If two play the same crossing, the later move is kept, and the other tab catches up when that crossing is chosen from the list.
-- A reload opens the crossing that was last played or chosen in any tab, as it was left, even if the caravan had arrived.
+- A reload opens the crossing that was last played or chosen in any tab, as it was left, even if the caravan had arrived. Choosing the open crossing counts, and leaves its journey and its Undo as they are. The First Knot isn't chosen by opening in place of one that's removed.
 - A record or a journey that can't be read costs only itself.
 - A journey that the browser won't save still lasts until the page is closed or reloaded, and the list says so.
 - Start over can be undone, but not after a reload, or after leaving the crossing.

@@ -117,7 +117,7 @@ pub fn ask_to_remove(made: Made) {
   if not await dialog.confirm(question, detail, accept: "Remove", is_destructive: true) { return }
   saved.forget(id)
   shelf.remove(id)
-  if id == @open_tale.id { begin(chapters[0]) }
+  if id == @open_tale.id { fall_back() }
 }
 
 live other_tabs = storage.watch(shelf.prefix, on.outside_change: follow_shelf())
@@ -125,18 +125,16 @@ live other_tabs = storage.watch(shelf.prefix, on.outside_change: follow_shelf())
 // Another tab may have renamed the open crossing, or removed it.
 fn follow_shelf() {
   if @open_tale.id is not :made(_) { return }
-  if find(@open_tale.id) is some(found) {
-    @opened.tale = found
-  } else {
-    open(chapters[0], saved.winds_on(chapters[0].id))
-  }
+  if find(@open_tale.id) is some(found) { @opened.tale = found } else { fall_back() }
 }
 
-// Choosing the crossing that's open changes nothing, unless another tab has played it since.
+// The player hasn't chosen this, so it doesn't change what a reload opens.
+fn fall_back() { open(chapters[0], saved.winds_on(chapters[0].id)) }
+
+// The crossing that's open keeps its journey and its Undo, unless another tab has played it since.
 pub fn begin(chosen: Tale) {
   winds = saved.winds_on(chosen.id)
-  if chosen.id == @open_tale.id and winds == @opened.journey.winds_to_resume() { return }
-  open(chosen, winds)
+  if chosen.id != @open_tale.id or winds != @opened.journey.winds_to_resume() { open(chosen, winds) }
   save()
 }
 
