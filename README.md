@@ -6,7 +6,6 @@ There are twelve crossings, and a new one, the Mirage, for each date. The browse
 
 - **Release a wind** with its button, an arrow key, or a drag across the desert.
 - **Foresee it** first by pointing at its button, with Shift and an arrow, or by holding the drag.
-- Coming back to the tab or the window never starts a forecast, unless the pointer is then on a wind. Leaving it ends a drag, and the forecast of a wind that has the focus.
 - **Z** undoes, **R** starts over, and **H** asks the hoopoe for a hint. None of them costs a star.
 
 It's written in Stet, whose pages are experimental, and has only been tried in Chromium. Its search runs as WebAssembly, so a browser has to allow that.
@@ -53,7 +52,7 @@ Your own crossings:
 - The check that they all go through accepts any title and crossing that keep the limits and can be crossed, and names a limit just when it's broken. Which squares it blames is only tested.
 - A draft has some steps before that check, which are only tested: turning its road, camps and wells into stages, and faulting a stray or second well. So it's only tested that every sound draft can be tried and kept.
 - A verdict says that a crossing can't be crossed only if that's so. Otherwise it gives the par, and exactly how many lists of winds make par. A draft never gets a verdict that was found for a different crossing.
-- Each edit that changes the draft adds one step of Undo, however many there are, and more typing in the title adds none. Undo takes back just the latest step, which always changes the draft. When a run of typing ends is only tested.
+- Each edit that changes the draft adds one step of Undo, however many there are, and more typing in the title adds none. Undo takes back just the latest step, which always changes the draft. When a run of typing ends, and that another tab's edit is noticed, are only tested.
 - **A link that arrives whole is never read as another crossing or title than it was written for.** That it does open, and that a cut or changed one is refused, are only tested.
 - **Two of your crossings are saved as one just when they're the same crossing,** whatever order their dunes were placed in. Saving or removing one doesn't overwrite another.
 
@@ -180,6 +179,7 @@ Where the ticket was silent:
 - **An arrival's card and the dialogs do lie over the desert.** They're taken to be outside that rule, since there's then no square to choose, and the card keeps the town in view where there's room.
 - **With high contrast on,** the workshop's winds, water and dune size each show whole.
 - **After a loss,** its card hides no square. On a small picture it leaves out the storyteller's line.
+- **Coming back to the tab or the window** never starts a forecast, unless the pointer is then on a wind. Leaving it ends a drag, and the forecast of a wind that has the focus.
 - **In a forecast,** each dune has its own arrow, a merge shows its sum, such as 1+3, clear of its numeral, and a well that will be open has nothing over its water.
 
 ## The code

@@ -134,7 +134,10 @@ fn fall_back() { open(chapters[0], saved.winds_on(chapters[0].id)) }
 // The crossing that's open keeps its journey and its Undo, unless another tab has played it since.
 pub fn begin(chosen: Tale) {
   winds = saved.winds_on(chosen.id)
-  if chosen.id != @open_tale.id or winds != @opened.journey.winds_to_resume() { open(chosen, winds) }
+  if chosen.id != @open_tale.id or winds != @opened.journey.winds_to_resume() {
+    open(chosen, winds)
+  }
+
   save()
 }
 
