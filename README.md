@@ -182,6 +182,15 @@ Where the ticket was silent:
 - **Coming back to the tab or the window** never starts a forecast, unless the pointer is then on a wind. Leaving it ends a drag, and the forecast of a wind that has the focus.
 - **In a forecast,** each dune has its own arrow, a merge shows its sum, such as 1+3, clear of its numeral, and a well that will be open has nothing over its water.
 
+## Known limits
+
+- A tab that's behind overwrites a longer journey on the same crossing.
+- A reload forgets a trial's stars, which its card doesn't say. It forgets the workshop's Undo too.
+- A record that's damaged to less than par is believed, and a damaged draft turns blank without a word.
+- Two rows of the list can both say "The link is copied.", though the clipboard holds only the later link.
+- Z doesn't undo on a Russian keyboard.
+- A title may consist of invisible characters.
+
 ## The code
 
 In site/src, rules/ has the rules, the solver and the crossings, with no vars or views. state/ has what the page remembers, picture/ paints the canvas, and views/ has the markup. The fast search is rules/bits.stet, and rules/scout.stet proves that it follows the game's rules. The scripts in test/ drive the built site in Chromium, for what a page test can't do.
