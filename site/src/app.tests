@@ -1,5 +1,7 @@
 import test_tabs { BrowserTab, css, wait }
-import ./player { blow, choose, is_caravan_in, narration, open_game, painted_row, supplies }
+import ./tests/helpers/player {
+  blow, choose, is_caravan_in, narration, open_game, painted_row, supplies,
+}
 import ./rules/chapters { chapters }
 
 with test_tabs

@@ -1,11 +1,11 @@
 // The verdict on a draft, and keeping it.
 import test_tabs { BrowserTab, css, in_row }
-import ./maker {
+import ./helpers/maker {
   counts, heap, keep_as, make_salt_road_by_keys, make_salt_road_by_touch, mark, press_button,
   report, salt_road_in_words, square, start_draft, tab_to, verdict,
 }
-import ./player { blow, choose, in_words, link_to, open_game, open_title, supplies, yours }
-import ./rules/examples { salt_road }
+import ./helpers/player { blow, choose, in_words, link_to, open_game, open_title, supplies, yours }
+import ../rules/examples { salt_road }
 
 with test_tabs
 

@@ -1,8 +1,8 @@
 // The page's words keep clear of the desert's squares.
 import test_tabs { BoundingBox, BrowserTab, css }
-import ./maker { report, square, start_draft, try_it }
-import ./player { blow, choose, link_to, open_game }
-import ./rules/examples { salt_road }
+import ./helpers/maker { report, square, start_draft, try_it }
+import ./helpers/player { blow, choose, link_to, open_game }
+import ../rules/examples { salt_road }
 
 with test_tabs
 

@@ -3,15 +3,15 @@ import json
 import random { Rng }
 import test_tabs { BrowserTab, css }
 import time { Date }
-import ./player { in_words, open_game, supplies }
-import ./rules/chapters { chapters }
-import ./rules/crossing { Position }
-import ./rules/grid { Wind }
-import ./rules/mirage
-import ./rules/solver
-import ./rules/survey
-import ./rules/tale { Tale }
-import ./state/saved { Bookmark }
+import ./helpers/player { in_words, open_game, supplies }
+import ../rules/chapters { chapters }
+import ../rules/crossing { Position }
+import ../rules/grid { Wind }
+import ../rules/mirage
+import ../rules/solver
+import ../rules/survey
+import ../rules/tale { Tale }
+import ../state/saved { Bookmark }
 
 with test_tabs
 

@@ -1,12 +1,12 @@
 // Trying a draft before it's kept.
 import test_tabs { BrowserTab, css }
-import ./maker {
+import ./helpers/maker {
   go_back, keep_as, make_salt_road_by_touch, mark, salt_road_in_words, start_draft, try_it, verdict,
 }
-import ./player {
+import ./helpers/player {
   blow, in_words, link_to, narration, open_game, open_title, remove, supplies, yours,
 }
-import ./rules/examples { salt_road }
+import ../rules/examples { salt_road }
 
 with test_tabs
 

@@ -1,7 +1,7 @@
 // What the page tests do and see.
 import test_tabs { BrowserTab, TestColor, css, in_row, open_blank_tab, wait }
-import ./rules/crossing { Crossing }
-import ./rules/link
+import ../../rules/crossing { Crossing }
+import ../../rules/link
 
 // Every frame is really painted, so the tests ask for few of them.
 pub fn open_game(

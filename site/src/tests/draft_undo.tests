@@ -1,9 +1,9 @@
 // Each Undo in the workshop takes back exactly one edit, the latest.
 import random { Rng }
 import test_tabs { BrowserTab }
-import ./maker { counts, keep_as, square, start_draft, verdict }
-import ./player { in_words, link_to, open_game }
-import ./rules/examples { salt_road }
+import ./helpers/maker { counts, keep_as, square, start_draft, verdict }
+import ./helpers/player { in_words, link_to, open_game }
+import ../rules/examples { salt_road }
 
 with test_tabs
 

@@ -1,9 +1,9 @@
 // Moving between crossings, and what's kept between visits.
 import test_tabs { BrowserTab, css, wait }
-import ./player {
+import ./helpers/player {
   blow, choose, link_to, narration, open_game, open_title, painted_row, remove, supplies,
 }
-import ./rules/examples { salt_road }
+import ../rules/examples { salt_road }
 
 with test_tabs
 

@@ -1,12 +1,12 @@
 // A trial plays as a kept crossing does, and stays apart from the open one and from what's saved.
 import random
 import test_tabs { BrowserTab, css, wait }
-import ./maker { go_back, start_draft, try_it, verdict }
-import ./player {
+import ./helpers/maker { go_back, start_draft, try_it, verdict }
+import ./helpers/player {
   all_stored, blow, choose, in_words, link_to, narration, open_game, open_title, painted_row,
   remove, supplies, yours,
 }
-import ./rules/examples { salt_road }
+import ../rules/examples { salt_road }
 
 with test_tabs
 

@@ -1,10 +1,10 @@
 // What the canvas tells a player, read back from its pixels.
 import test_tabs { BrowserTab, TestColor, css, wait }
-import ./picture/arrows
-import ./picture/layout
-import ./player { blow, choose, open_game, painted_row, supplies }
-import ./rules/chapters { chapters }
-import ./rules/grid { Square, Wind }
+import ../picture/arrows
+import ../picture/layout
+import ./helpers/player { blow, choose, open_game, painted_row, supplies }
+import ../rules/chapters { chapters }
+import ../rules/grid { Square, Wind }
 
 with test_tabs
 

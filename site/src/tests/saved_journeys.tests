@@ -1,7 +1,7 @@
 // Each crossing keeps its own unfinished journey.
 import test_tabs { BrowserTab, css }
 import time { Date }
-import ./player { blow, choose, open_game, supplies }
+import ./helpers/player { blow, choose, open_game, supplies }
 
 with test_tabs
 

@@ -1,12 +1,14 @@
 // Opening a link, and playing the crossing that it brings.
 import test_tabs { css }
-import ./maker { go_back, start_draft, try_it, verdict }
-import ./player { all_stored, blow, choose, link_to, open_game, open_title, supplies, yours }
-import ./rules/bag { Bag }
-import ./rules/chapters { chapters }
-import ./rules/chart
-import ./rules/crossing { Crossing }
-import ./rules/examples { at, salt_road }
+import ./helpers/maker { go_back, start_draft, try_it, verdict }
+import ./helpers/player {
+  all_stored, blow, choose, link_to, open_game, open_title, supplies, yours,
+}
+import ../rules/bag { Bag }
+import ../rules/chapters { chapters }
+import ../rules/chart
+import ../rules/crossing { Crossing }
+import ../rules/examples { at, salt_road }
 
 with test_tabs
 

@@ -1,8 +1,8 @@
 // The workshop and the player's own crossings, in small windows and under random use.
 import test_tabs { BrowserTab, css }
-import ./maker { press_button, start_draft, try_it, verdict }
-import ./player { blow, link_to, open_game, open_title, supplies }
-import ./rules/examples { salt_road }
+import ./helpers/maker { press_button, start_draft, try_it, verdict }
+import ./helpers/player { blow, link_to, open_game, open_title, supplies }
+import ../rules/examples { salt_road }
 
 with test_tabs
 

@@ -1,11 +1,11 @@
 // Sending and removing the player's own crossings, and what other tabs and damage do to them.
 import test_tabs { BrowserTab, css }
-import ./player {
+import ./helpers/player {
   all_stored, blow, choose, link_to, open_game, open_title, remove, supplies, yours,
 }
-import ./rules/chapters { chapters }
-import ./rules/examples { salt_road }
-import ./state/copying { Copier }
+import ../rules/chapters { chapters }
+import ../rules/examples { salt_road }
+import ../state/copying { Copier }
 
 with test_tabs
 

@@ -1,9 +1,9 @@
 // Starting a draft, editing it, and finding it again.
 import test_tabs { BrowserTab, css, wait }
-import ./maker {
+import ./helpers/maker {
   counts, heap, make_salt_road_by_keys, mark, report, salt_road_in_words, square, start_draft,
 }
-import ./player {
+import ./helpers/player {
   blow, choose, color_in, in_words, is_caravan_in, open_game, open_title, painted_row, supplies,
 }
 

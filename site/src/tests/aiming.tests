@@ -1,7 +1,7 @@
 // Choosing a wind by pointer, finger and keyboard.
 import test_tabs { BrowserTab, css, wait }
-import ./player { choose, color_in, narration, open_game, painted_row, supplies }
-import ./views/commands { commands }
+import ./helpers/player { choose, color_in, narration, open_game, painted_row, supplies }
+import ../views/commands { commands }
 
 with test_tabs
 

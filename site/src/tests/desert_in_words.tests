@@ -1,6 +1,6 @@
 // The desert in words.
 import test_tabs { css, role }
-import ./player { blow, choose, in_words, open_game }
+import ./helpers/player { blow, choose, in_words, open_game }
 
 with test_tabs
 
