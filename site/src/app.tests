@@ -1,17 +1,17 @@
 import test_tabs { BrowserTab, css, wait }
-import ./tests/helpers/player {
-  blow, choose, is_caravan_in, narration, open_game, painted_row, supplies,
-}
 import ./rules/chapters { chapters }
+import ./rules/examples { at }
+import ./tests/helpers/pixels { is_caravan_in, painted_row }
+import ./tests/helpers/player { blow, choose, narration, open_game, supplies }
 
 with test_tabs
 
 test "a wind comes out of the bag, and moves the dunes on the canvas" {
   tab = open_game()
   wait(500ms)
-  expect [1, 4].map(row => painted_row(tab, row)) == ["...G....", "..GGG..."]
+  expect [2, 5].map(row => painted_row(tab, row)) == ["...G....", "..GGG..."]
   blow(tab, "east")
-  expect [1, 4].map(row => painted_row(tab, row)) == ["....G...", "...GGG.."]
+  expect [2, 5].map(row => painted_row(tab, row)) == ["....G...", "...GGG.."]
   expect tab.texts(css(".winds small")) == ["3 left", "2 left", "3 left", "3 left"]
 }
 
@@ -23,7 +23,7 @@ test "the figures and the narrator follow each day" {
   blow(tab, "east")
   expect narration(tab) == "Day 2. The wind blew east. The caravan walked on."
   expect supplies(tab) == ["4 of 6", "1 of 3", "2 · par 3"]
-  expect [6, 4, 2].map(row => is_caravan_in(tab, 3, row)) == [false, true, false]
+  expect [7, 5, 3].map(row => is_caravan_in(tab, at(4, row))) == [false, true, false]
   expect (tab.count(css(".skin.full")), tab.count(css(".skin"))) == (4, 6)
   blow(tab, "east")
   expect tab.is_disabled("Blow east") and tab.is_enabled("Blow west")
@@ -77,7 +77,7 @@ test "Undo takes back days, and takes back starting over" {
   tab.click("Undo")
   tab.click("Undo")
   wait(500ms)
-  expect painted_row(tab, 4) == "..GGG..." and tab.is_disabled("Undo")
+  expect painted_row(tab, 5) == "..GGG..." and tab.is_disabled("Undo")
 }
 
 test "the ending waits for the caravan, unless the player has asked for less motion" {
@@ -98,16 +98,16 @@ test "going back in the middle of a day puts the picture back at once" {
   wait(1s)
   tab.click(each("Undo", "Start over"))
   wait(500ms)
-  expect painted_row(tab, 4) == "..GGG..."
+  expect painted_row(tab, 5) == "..GGG..."
 }
 
 test "dunes of each size move and merge on the canvas, and an uncovered well refills the skins" {
   tab = open_game()
   choose(tab, "The Widow's Well")
   wait(500ms)
-  expect [3, 4].map(row => painted_row(tab, row)) == ["...1.G..", "2.1.G..."]
+  expect [4, 5].map(row => painted_row(tab, row)) == ["...1.G..", "2.1.G..."]
   blow(tab, "east")
-  expect [3, 4].map(row => painted_row(tab, row)) == ["...w..G.", "..2..G.."]
+  expect [4, 5].map(row => painted_row(tab, row)) == ["...w..G.", "..2..G.."]
   expect narration(tab)
     == "Day 1. The wind blew east, and 2 dunes were swallowed. The caravan was held up by sand."
 

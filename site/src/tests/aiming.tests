@@ -1,7 +1,9 @@
 // Choosing a wind by pointer, finger and keyboard.
 import test_tabs { BrowserTab, css, wait }
-import ./helpers/player { choose, color_in, narration, open_game, painted_row, supplies }
+import ../rules/examples { at }
 import ../views/commands { commands }
+import ./helpers/pixels { color, painted_row, scale_in }
+import ./helpers/player { choose, narration, open_game, supplies }
 
 with test_tabs
 
@@ -11,16 +13,17 @@ test "hovering over a wind foresees it, and spends nothing" {
   tab = open_game()
   tab.hover("Blow west")
   wait(500ms)
-  expect prediction(tab) == "Sand will block the way." and painted_row(tab, 4) == ".GGG...."
+  expect prediction(tab) == "Sand will block the way." and painted_row(tab, 5) == ".GGG...."
 
   // The stage's far square is marked in red, and its near one in green.
-  expect [4, 5].map(row => color_in(tab, 3, row, -36, -30)) == ["#f7a9a0", "#d3eec2"]
+  expect [5, 6].map(row => color(tab, at(4, row), -36, -30, scale_in(tab)))
+    == ["#f7a9a0", "#d3eec2"]
 
   tab.hover("Blow north")
   expect prediction(tab) == "The way will be clear."
   tab.hover(css("h1"))
   wait(500ms)
-  expect prediction(tab) == "" and painted_row(tab, 4) == "..GGG..." and tab.is_disabled("Undo")
+  expect prediction(tab) == "" and painted_row(tab, 5) == "..GGG..." and tab.is_disabled("Undo")
 }
 
 test "a drag across the desert releases the wind that blows that way" {

@@ -1,12 +1,13 @@
 // A trial plays as a kept crossing does, and stays apart from the open one and from what's saved.
 import random
 import test_tabs { BrowserTab, css, wait }
-import ./helpers/maker { go_back, start_draft, try_it, verdict }
-import ./helpers/player {
-  all_stored, blow, choose, in_words, link_to, narration, open_game, open_title, painted_row,
-  remove, supplies, yours,
-}
 import ../rules/examples { salt_road }
+import ./helpers/maker { go_back, start_draft, try_it, verdict }
+import ./helpers/pixels { painted_row }
+import ./helpers/player {
+  all_stored, blow, choose, in_words, link_to, narration, open_game, open_title, remove, supplies,
+  yours,
+}
 
 with test_tabs
 
@@ -78,10 +79,10 @@ test "a trial of a chapter's copy leaves the chapter open, with its journey and 
   tab = open_game()
   choose(tab, "The Last Wind")
   blow(tab, "west west")
-  (words, sand) = (in_words(tab), painted_row(tab, 3))
+  (words, sand) = (in_words(tab), painted_row(tab, 4))
   start_draft(tab)
   try_it(tab)
-  expect painted_row(tab, 3) != sand
+  expect painted_row(tab, 4) != sand
   blow(tab, "west west south north north west east east north east")
   expect tab.count(css(".ending .earned")) == 3
   go_back(tab)
@@ -89,7 +90,7 @@ test "a trial of a chapter's copy leaves the chapter open, with its journey and 
   tab.hover(css("h1"))
   wait(1s)
   expect_playing(tab, "The Last Wind", "2 · par 10")
-  expect in_words(tab) == words and painted_row(tab, 3) == sand and yours(tab) == []
+  expect in_words(tab) == words and painted_row(tab, 4) == sand and yours(tab) == []
   tab.click("Undo")
   tab.click("Crossings")
   expect tab.count(css("dialog .earned")) == 0 and tab.texts(css("dialog .used")) == ["1 wind used"]

@@ -1,11 +1,11 @@
 // Starting a draft, editing it, and finding it again.
 import test_tabs { BrowserTab, css, wait }
+import ../rules/examples { at }
 import ./helpers/maker {
   counts, heap, make_salt_road_by_keys, mark, report, salt_road_in_words, square, start_draft,
 }
-import ./helpers/player {
-  blow, choose, color_in, in_words, is_caravan_in, open_game, open_title, painted_row, supplies,
-}
+import ./helpers/pixels { color, is_caravan_in, painted_row, scale_in }
+import ./helpers/player { blow, choose, in_words, open_game, open_title, supplies }
 
 with test_tabs
 
@@ -20,10 +20,10 @@ test "keys edit the draft and release no wind, and the picture and the words sho
   expect tab.name_of(square(5, 4)) == "(5, 4): road, dune of size 3"
 
   wait(500ms)
-  expect [0, 2, 3, 5].map(row => painted_row(tab, row))
+  expect [1, 3, 4, 6].map(row => painted_row(tab, row))
     == ["..2.....", ".1...w..", "....GG..", "...G...."]
-  expect is_caravan_in(tab, 3, 6) and color_in(tab, 3, 4, 50, -9) == "#fff4da"
-  expect [4, 3, 2, 1, 0].map(row => color_in(tab, 4, row, 28, -30) == "#4a56b8")
+  expect is_caravan_in(tab, at(4, 7)) and color(tab, at(4, 5), 50, -9, scale_in(tab)) == "#fff4da"
+  expect [5, 4, 3, 2, 1].map(row => color(tab, at(5, row), 28, -30, scale_in(tab)) == "#4a56b8")
     == [false, false, true, false, true]
 
   tab.click("Leave")

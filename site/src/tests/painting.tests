@@ -2,9 +2,11 @@
 import test_tabs { BrowserTab, TestColor, css, wait }
 import ../picture/arrows
 import ../picture/layout
-import ./helpers/player { blow, choose, open_game, painted_row, supplies }
 import ../rules/chapters { chapters }
+import ../rules/examples { at }
 import ../rules/grid { Square, Wind }
+import ./helpers/pixels { color, painted_row, pixel }
+import ./helpers/player { blow, choose, open_game, supplies }
 
 with test_tabs
 
@@ -26,35 +28,21 @@ fn turn_to(tab: BrowserTab, title: Str) {
   wait(500ms)
 }
 
-// The pixel at `dx` and `dy` from the middle of a square.
-fn pixel(tab: BrowserTab, square: Square, dx: Int, dy: Int) -> TestColor {
-  (x, y) = (50 + 100 * square.column + dx, 214 + 84 * square.row + dy)
-
-  // A point on the very edge of a pixel can be rounded into the one before.
-  tab.color_at(css("canvas"), F64(x) + 0.5, F64(y) + 0.5)
-}
-
-fn color(tab: BrowserTab, square: Square, dx: Int, dy: Int) -> Text {
-  TestColor { r, g, b, .. } = pixel(tab, square, dx, dy)
-  "#{r.hex(2)}{g.hex(2)}{b.hex(2)}"
-}
-
 fn squares_with(tab: BrowserTab, paint: Str, dx: Int, dy: Int) -> Set<Square> {
   Set.of(squares.filter(square => color(tab, square, dx, dy) == paint))
 }
 
 // Which points of a grid over a square's numeral are white.
-fn numeral_in(tab: BrowserTab, column: Int, row: Int) -> List<Bool> {
-  square = Square { column, row }
+fn numeral_in(tab: BrowserTab, square: Square) -> List<Bool> {
   List.filled_by(80, i => color(tab, square, 2 * (i % 8) - 11, 2 * (i / 8) + 1) == "#fffaf0")
 }
 
 // Reads a row's numerals, given the shapes of 1, 2 and so on. Any other shape is a question mark.
 fn numerals(tab: BrowserTab, row: Int, shapes: [List<Bool>]) -> Text {
-  marks = List.filled_by(8, column => {
-    shape = numeral_in(tab, column, row)
+  marks = List.filled_by(8, i => {
+    shape = numeral_in(tab, at(i + 1, row))
     if not shape.has(true) { return "." }
-    shapes.find(shape).map(i => "{i + 1}") else "?"
+    shapes.find(shape).map(found => "{found + 1}") else "?"
   })
 
   marks.join("")
@@ -65,19 +53,19 @@ test "a merged dune bears the numeral of the sum of its parts" {
 
   // Fonts differ between machines, so the shapes are learned from dunes of sizes 1 to 6.
   tab = open_at_full_size("The Sleeping Kings")
-  shapes = [(2, 3), (0, 3), (3, 4), (6, 3), (4, 4), (3, 6)].map(
-    ((column, row)) => numeral_in(tab, column, row)
+  shapes = [at(3, 4), at(1, 4), at(4, 5), at(7, 4), at(5, 5), at(4, 7)].map(
+    square => numeral_in(tab, square)
   )
   expect Set.of(shapes).size == 6
 
   // A 1 joins a 3, and a 2 joins a 5 to make a numeral that's none of those.
   blow(tab, "south")
-  expect numerals(tab, 5, shapes) == "2..4?..."
+  expect numerals(tab, 6, shapes) == "2..4?..."
 
   turn_to(tab, "The Widow's Well")
-  expect numerals(tab, 4, shapes) == "2.1.4..."
+  expect numerals(tab, 5, shapes) == "2.1.4..."
   blow(tab, "east")
-  expect numerals(tab, 4, shapes) == "..2..5.."
+  expect numerals(tab, 5, shapes) == "..2..5.."
 }
 
 // The squares that a well's stepping stones lead to.
@@ -226,10 +214,10 @@ test "a forecast's arrows lead from where each dune is to where it will land" {
 
     // Each shaft is painted as far as the desert's edge.
     for points in sand.drifts(wind).flat_map(drift => arrows.for_drift(sand, drift, wind)) {
-      for at in [6, 12, 18].map(i => points[i]) {
-        if not (0.0 <= at.x < 800.0 and layout.horizon <= at.y < 760.0) { continue }
-        (x, y) = (at.x.to_int_clamped() - 50, at.y.to_int_clamped() - 214)
-        expect is_inked(tab, squares[0], x, y)
+      for point in [6, 12, 18].map(i => points[i]) {
+        if not (0.0 <= point.x < 800.0 and layout.horizon <= point.y < 760.0) { continue }
+        (x, y) = (point.x.to_int_clamped() - 50, point.y.to_int_clamped() - 214)
+        expect is_inked(tab, at(1, 1), x, y)
       }
     }
   }
@@ -251,25 +239,25 @@ fn labels(tab: BrowserTab) -> Map<Square, List<Bool>> {
 test "a forecast labels each merge with its parts, over the numeral of their sum" {
   set_time_limit(180s)
   tab = open_at_full_size("The Last Wind")
-  four = numeral_in(tab, 2, 0)
+  four = numeral_in(tab, at(3, 1))
   expect labels(tab).is_empty()
   tab.hover("Blow east")
   wait(500ms)
   east = labels(tab)
-  expect east.keys() == [Square { column: 4, row: 1 }] and numeral_in(tab, 4, 1) == four
+  expect east.keys() == [at(5, 2)] and numeral_in(tab, at(5, 2)) == four
 
   // These are 2+3 and 1+2+3.
   tab.hover("Blow north")
   wait(500ms)
   north = labels(tab)
-  expect north.keys() == [Square { column: 4, row: 1 }, Square { column: 4, row: 3 }]
+  expect north.keys() == [at(5, 2), at(5, 4)]
   expect Set.of(east.values() + north.values()).size == 3
 
   // Fonts differ between machines, so the first is compared with another 1+3.
   turn_to(tab, "The Widow's Well")
   tab.hover("Blow east")
   wait(500ms)
-  expect label_in(tab, Square { column: 6, row: 3 }) == east.values()[0]
+  expect label_in(tab, at(7, 4)) == east.values()[0]
 }
 
 test "a merge's label is clear of its numeral" {
@@ -281,7 +269,7 @@ test "a merge's label is clear of its numeral" {
   // The dune's own colors show in a band between them, which is as wide as the numeral.
   for dy in -6..=-4 {
     for dx in -13..=5 by 2 {
-      TestColor { r, b, .. } = pixel(tab, Square { column: 4, row: 1 }, dx, dy)
+      TestColor { r, b, .. } = pixel(tab, at(5, 2), dx, dy)
       expect r >= 150 and b <= 160
     }
   }
@@ -300,9 +288,7 @@ test "in any forecast, a well that will be open has nothing over its water" {
   tab = open_at_full_size("The Last Wind")
   tab.hover("Blow east")
   wait(500ms)
-  for (column, row) in [(1, 1), (4, 2), (6, 4), (2, 6)] {
-    expect water_in(tab, Square { column, row }) == clear_water
-  }
+  for well in [at(2, 2), at(5, 3), at(7, 5), at(3, 7)] { expect water_in(tab, well) == clear_water }
 
   for tale in chapters[3..] {
     turn_to(tab, tale.title)
@@ -320,7 +306,7 @@ test "in any forecast, a well that will be open has nothing over its water" {
 test "a well is foreseen in green and gives its water, unless the day's wind buries it" {
   set_time_limit(120s)
   (wind, tint, is_open) = each(("east", "#d3eec2", true), ("west", "#f7a9a0", false))
-  well = Square { column: 3, row: 3 }
+  well = at(4, 4)
   tab = open_at_full_size("The Widow's Well")
   blow(tab, "north")
   tab.hover("Blow {wind}")
@@ -343,7 +329,7 @@ test "a caravan that's held up is shown the square that's to blame" {
   tab = open_at_full_size("The First Knot")
   tab.press("left")
   wait(2s)
-  expect squares_with(tab, "#f7a9a0", -36, -30) == Set.of([Square { column: 3, row: 4 }])
+  expect squares_with(tab, "#f7a9a0", -36, -30) == Set.of([at(4, 5)])
 }
 
 // That's as wide as a canvas is before it's given a size.
@@ -353,7 +339,7 @@ test "a picture that opens 300 pixels wide has its southern half" {
   tab.reload()
   wait(500ms)
   expect tab.bounding_box(css("canvas")).width == 300.0
-  expect painted_row(tab, 4) == "..GGG..."
+  expect painted_row(tab, 5) == "..GGG..."
 }
 
 test "the whole desert is painted, whatever size the page opens at or is changed to" {
@@ -371,5 +357,5 @@ test "the whole desert is painted, whatever size the page opens at or is changed
 
 fn expect_whole_desert(tab: BrowserTab) {
   wait(500ms)
-  expect [1, 4].map(row => painted_row(tab, row)) == ["...G....", "..GGG..."]
+  expect [2, 5].map(row => painted_row(tab, row)) == ["...G....", "..GGG..."]
 }

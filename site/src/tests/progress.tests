@@ -1,9 +1,10 @@
 // Moving between crossings, and what's kept between visits.
 import test_tabs { BrowserTab, css, wait }
-import ./helpers/player {
-  blow, choose, link_to, narration, open_game, open_title, painted_row, remove, supplies,
-}
 import ../rules/examples { salt_road }
+import ./helpers/pixels { painted_row }
+import ./helpers/player {
+  blow, choose, link_to, narration, open_game, open_title, remove, supplies,
+}
 
 with test_tabs
 
@@ -199,7 +200,7 @@ test "a mirage that was begun on an earlier date is resumed in that date's deser
   tab.reload()
   wait(500ms)
   expect tab.is_visible("January 8, 2027")
-  expect [0, 2].map(row => painted_row(tab, row)) == ["G2....2.", "G.1....."]
+  expect [1, 3].map(row => painted_row(tab, row)) == ["G2....2.", "G.1....."]
 }
 
 test "the sound can be turned off in the middle of a day, and stays off" {

@@ -1,5 +1,5 @@
 // What the page tests do and see.
-import test_tabs { BrowserTab, TestColor, css, in_row, open_blank_tab, wait }
+import test_tabs { BrowserTab, css, in_row, open_blank_tab, wait }
 import ../../rules/crossing { Crossing }
 import ../../rules/link
 
@@ -62,29 +62,3 @@ pub fn supplies(tab: BrowserTab) -> List<Text> { tab.texts(css("#water, #stages,
 pub fn narration(tab: BrowserTab) -> Text { tab.texts(css("#narrator")).join("") }
 
 pub fn in_words(tab: BrowserTab) -> List<Text> { tab.texts(css("#survey li")) }
-
-// The color at `dx` and `dy` from the middle of a square, in a picture that's 800 wide.
-pub fn color_in(tab: BrowserTab, column: Int, row: Int, dx: Int, dy: Int) -> Text {
-  scale = tab.bounding_box(css("canvas")).width / 800.0
-  (x, y) = (50 + 100 * column + dx, 214 + 84 * row + dy)
-  TestColor { r, g, b, .. } = tab.color_at(css("canvas"), F64(x) * scale, F64(y) * scale)
-  "#{r.hex(2)}{g.hex(2)}{b.hex(2)}"
-}
-
-// The lead camel wears a red cloth.
-pub fn is_caravan_in(tab: BrowserTab, column: Int, row: Int) -> Bool {
-  color_in(tab, column, row, -15, -5) == "#d6405c"
-}
-
-// Reads a row off the canvas: a dune of size 1 or 2, G for a great one, and w for open water.
-pub fn painted_row(tab: BrowserTab, row: Int) -> Text {
-  marks = List.filled_by(8, column => match color_in(tab, column, row, 14, 4) {
-    "#dd9c26" => "1"
-    "#cc6c28" => "2"
-    "#98402f" => "G"
-    "#2fa9dd" => "w"
-    else => "."
-  })
-
-  marks.join("")
-}
