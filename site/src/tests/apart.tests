@@ -2,7 +2,7 @@
 import random
 import test_tabs { BrowserTab, css, wait }
 import ../rules/examples { salt_road }
-import ./helpers/maker { go_back, start_draft, try_it, verdict }
+import ./helpers/maker { copy_salt_road, go_back, start_draft, try_it, verdict }
 import ./helpers/pixels { painted_row }
 import ./helpers/player {
   all_stored, blow, choose, in_words, link_to, narration, open_game, open_title, remove, supplies,
@@ -11,8 +11,8 @@ import ./helpers/player {
 
 with test_tabs
 
-// The Salt Road is open after one wind, and its copy, Brine, is on trial after two.
-fn open_trial() -> BrowserTab {
+// Salt is open after one wind, and its copy, Brine, is on trial after two.
+fn try_brine_over_salt() -> BrowserTab {
   tab = open_game()
   tab.visit(link_to("Salt", salt_road))
   blow(tab, "west")
@@ -118,7 +118,7 @@ test "during a trial the list marks and copies the open crossing, whose Undo is 
 
 test "choosing from the list, or opening a link, leaves the trial, but a refused link doesn't" {
   set_time_limit(240s)
-  tab = open_trial()
+  tab = try_brine_over_salt()
   tab.visit(link_to("Salt", salt_road)[..40])
   tab.click("Close")
   expect_playing(tab, "Brine", "2 · par 4")
@@ -141,7 +141,7 @@ test "choosing from the list, or opening a link, leaves the trial, but a refused
 
 test "removing the open crossing, in this tab or another, leaves its trial and its hint alone" {
   set_time_limit(120s)
-  tab = open_trial()
+  tab = try_brine_over_salt()
   tab.click("Hint")
   remove(if each(false, true) { open_game() } else { tab }, "Salt")
   expect_playing(tab, "Brine", "2 · par 4")
@@ -153,7 +153,7 @@ test "removing the open crossing, in this tab or another, leaves its trial and i
 
 test "a trial is its tab's own, and goes on while another tab renames, tries and edits" {
   set_time_limit(240s)
-  first = open_trial()
+  first = try_brine_over_salt()
   second = open_game()
   expect_playing(second, "Salt", "1 · par 4")
   start_draft(second, "Go on with your draft")
@@ -191,8 +191,7 @@ test "a double click on the card's way back doesn't edit the square that's under
   set_time_limit(120s)
   tab = open_game()
   tab.resize(360, 560)
-  tab.visit(link_to("Salt", salt_road))
-  start_draft(tab)
+  copy_salt_road(tab)
   tab.click("Dune")
   try_it(tab)
   blow(tab, "north north west south")

@@ -1,8 +1,8 @@
 // The page's words keep clear of the desert's squares.
 import test_tabs { BoundingBox, BrowserTab, css }
-import ./helpers/maker { report, square, start_draft, try_it }
-import ./helpers/player { blow, choose, link_to, open_game }
 import ../rules/examples { salt_road }
+import ./helpers/maker { copy_salt_road, report, square, start_draft, try_it }
+import ./helpers/player { blow, choose, link_to, open_game }
 
 with test_tabs
 
@@ -79,19 +79,19 @@ fn expect_clear(tab: BrowserTab, newest: Str) {
   }
 }
 
-// A trial has a bar that words could go under, and a wide title pushes the desert down.
-fn open_salt_road(tab: BrowserTab, is_trial: Bool) {
-  tab.visit(link_to(if is_trial { "Salt" } else { "W".repeat(40) }, salt_road))
-  if not is_trial { return }
-  start_draft(tab)
-  try_it(tab)
-}
-
 test "in any window, nothing that's said during a journey or after a loss hides a square" {
   set_time_limit(240s)
   (has_touch, is_trial) = each((false, true), (true, true), (true, false))
   tab = open_game(has_touch: has_touch)
-  open_salt_road(tab, is_trial)
+
+  // A trial has a bar that words could go under, and a wide title pushes the desert down.
+  if is_trial {
+    copy_salt_road(tab)
+    try_it(tab)
+  } else {
+    tab.visit(link_to("W".repeat(40), salt_road))
+  }
+
   blow(tab, "east south")
   tab.hover("Crossings")
   tab.press("shift+left")
@@ -110,7 +110,7 @@ test "in any window, neither the longest forecast nor the notice of a failed sav
   set_time_limit(240s)
   tab = open_game(has_touch: true)
   if each(false, true) {
-    open_salt_road(tab, false)
+    tab.visit(link_to("W".repeat(40), salt_road))
     tab.set_storage_full(true)
     blow(tab, "west")
     expect_clear(tab, "#notices")

@@ -1,8 +1,8 @@
 // The workshop and the player's own crossings, in small windows and under random use.
 import test_tabs { BrowserTab, css }
-import ./helpers/maker { press_button, start_draft, try_it, verdict }
-import ./helpers/player { blow, link_to, open_game, open_title, supplies }
 import ../rules/examples { salt_road }
+import ./helpers/maker { copy_salt_road, press_button, start_draft, try_it, verdict }
+import ./helpers/player { blow, link_to, open_game, open_title, supplies }
 
 with test_tabs
 
@@ -44,8 +44,7 @@ test "the longest titles leave the desert, the water, the winds and Undo in sigh
 test "a trial's mark and its way back are in sight with them, under the longest titles" {
   set_time_limit(120s)
   tab = open_game(has_touch: true)
-  tab.visit(link_to(each("W".repeat(40), "Wide Words ".repeat(3) + "Wear On"), salt_road))
-  start_draft(tab)
+  copy_salt_road(tab, each("W".repeat(40), "Wide Words ".repeat(3) + "Wear On"))
   try_it(tab)
   parts = "header button, .which, h2, canvas, #water, .winds button, .tools button"
   expect_in_sight(tab, parts, count: 15)
@@ -55,8 +54,7 @@ test "a trial's mark and its way back are in sight with them, under the longest 
 test "the way back is in sight at a trial's end, and when the page is scrolled" {
   set_time_limit(120s)
   tab = open_game(has_touch: true)
-  tab.visit(link_to("Salt", salt_road))
-  start_draft(tab)
+  copy_salt_road(tab)
   try_it(tab)
   blow(tab, each("north north west south", "east south west"))
   expect_in_sight(tab, "header, .ending", count: 2)
@@ -91,7 +89,6 @@ test "How to play explains the workshop and its keys" {
 test "random clicks and reloads break nothing in the workshop" {
   set_time_limit(180s)
   tab = open_game()
-  tab.visit(link_to("Salt", salt_road))
-  start_draft(tab)
+  copy_salt_road(tab)
   tab.run_random_steps(60)
 }

@@ -1,21 +1,14 @@
 // The verdict on a draft, and keeping it.
 import test_tabs { BrowserTab, css, in_row }
+import ../rules/examples { salt_road }
 import ./helpers/maker {
-  counts, heap, keep_as, make_salt_road_by_keys, make_salt_road_by_touch, mark, press_button,
-  report, salt_road_in_words, square, start_draft, tab_to, verdict,
+  copy_salt_road, counts, draw_salt_road, heap, keep_as, make_salt_road_by_keys,
+  make_salt_road_by_touch, mark, press_button, report, salt_road_in_words, square, start_draft,
+  tab_to, verdict,
 }
 import ./helpers/player { blow, choose, in_words, link_to, open_game, open_title, supplies, yours }
-import ../rules/examples { salt_road }
 
 with test_tabs
-
-// Leaves a copy of The Salt Road in the workshop.
-fn open_salt_draft() -> BrowserTab {
-  tab = open_game()
-  tab.visit(link_to("The Salt Road", salt_road))
-  start_draft(tab)
-  tab
-}
 
 fn expect_salt_road_plays(tab: BrowserTab) {
   expect open_title(tab) == "The Salt Road" and supplies(tab) == ["3 of 3", "0 of 3", "0 · par 4"]
@@ -72,7 +65,8 @@ fn expect_named(tab: BrowserTab, said: Str, blamed: Int, edits: Int = 1) {
 
 test "each broken limit is named, its squares are marked, and the draft can't be kept" {
   set_time_limit(180s)
-  tab = open_salt_draft()
+  tab = open_game()
+  copy_salt_road(tab, "The Salt Road")
   heap(tab, 1, 4, 7)
   expect tab.name_of(css(".blamed")) == "(4, 7): start, dune of size 1, at fault"
   expect_named(tab, "The road can't start on a dune: see (4, 7).", blamed: 1)
@@ -124,7 +118,8 @@ test "a copy of The Last Wind starts from its outset, and is kept apart from the
 
 test "edits that come faster than the search get only the last one's verdict" {
   set_time_limit(120s)
-  tab = open_salt_draft()
+  tab = open_game()
+  copy_salt_road(tab, "The Salt Road")
   expect verdict(tab) == "Par 4, in 3 ways."
   tab.click("Sweep")
   always(
@@ -166,7 +161,8 @@ test "keeping the same crossing again only renames it, and a changed copy is a n
 test "a friend opens a link, renames its crossing, removes it and opens the link again" {
   set_time_limit(240s)
   title = "Sel & sable #1 <é> 100% 🐪"
-  sender = open_salt_draft()
+  sender = open_game()
+  copy_salt_road(sender, "The Salt Road")
   keep_as(sender, title)
   blow(sender, "west")
   sender.click("Crossings")
@@ -202,8 +198,7 @@ test "a friend opens a link, renames its crossing, removes it and opens the link
 test "Copy link gives its own row's crossing, and not the open one" {
   set_time_limit(240s)
   tab = open_game()
-  start_draft(tab, "Start a blank draft")
-  make_salt_road_by_touch(tab)
+  draw_salt_road(tab)
   keep_as(tab, "The Salt Road")
   choose(tab, "The First Knot")
   start_draft(tab)
@@ -240,8 +235,7 @@ test "three walls of dunes can't be crossed, and a 25th dune is refused" {
 test "two tabs keep a crossing each, a third lists both, and a rename reaches an open one" {
   set_time_limit(240s)
   (first, second) = (open_game(), open_game())
-  start_draft(first, "Start a blank draft")
-  make_salt_road_by_touch(first)
+  draw_salt_road(first)
   keep_as(first, "The Salt Road")
   start_draft(second)
   keep_as(second, "The First Knot")

@@ -1,27 +1,22 @@
 // Trying a draft before it's kept.
 import test_tabs { BrowserTab, css }
+import ../rules/examples { salt_road }
 import ./helpers/maker {
-  go_back, keep_as, make_salt_road_by_touch, mark, salt_road_in_words, start_draft, try_it, verdict,
+  draw_salt_road, go_back, keep_as, make_salt_road_by_touch, mark, salt_road_in_words, start_draft,
+  try_it, verdict,
 }
 import ./helpers/player {
   blow, in_words, link_to, narration, open_game, open_title, remove, supplies, yours,
 }
-import ../rules/examples { salt_road }
 
 with test_tabs
-
-fn draft_salt_road() -> BrowserTab {
-  tab = open_game()
-  start_draft(tab, "Start a blank draft")
-  make_salt_road_by_touch(tab)
-  tab
-}
 
 fn is_trial(tab: BrowserTab) -> Bool { tab.texts(css(".which")) == ["Trial"] }
 
 test "a draft is tried, left as it was, and tried again from where the trial stood" {
   set_time_limit(240s)
-  tab = draft_salt_road()
+  tab = open_game()
+  draw_salt_road(tab)
   try_it(tab)
   expect is_trial(tab) and open_title(tab) == "The Salt Road"
   expect supplies(tab) == ["3 of 3", "0 of 3", "0 · par 4"]
@@ -47,7 +42,8 @@ test "a draft is tried, left as it was, and tried again from where the trial sto
 
 test "a lost trial is still lost when it's tried again, and isn't carried over" {
   set_time_limit(240s)
-  tab = draft_salt_road()
+  tab = open_game()
+  draw_salt_road(tab)
   try_it(tab)
   blow(tab, "east south west")
   expect tab.is_visible("The waterskins are dry")
@@ -62,7 +58,8 @@ test "a lost trial is still lost when it's tried again, and isn't carried over" 
 
 test "a trial that has arrived starts afresh, and the best arrival is the kept draft's record" {
   set_time_limit(240s)
-  tab = draft_salt_road()
+  tab = open_game()
+  draw_salt_road(tab)
   try_it(tab)
   blow(tab, "north north west east south")
   expect tab.count(css(".ending .earned")) == 2
@@ -88,7 +85,8 @@ test "a kept crossing's journey stays out of its trial, and the better record of
   set_time_limit(240s)
   (short, long) = ("north north west south", "north north west east south")
   (kept, tried, stars) = each((short, long, 3), (long, short, 2))
-  tab = draft_salt_road()
+  tab = open_game()
+  draw_salt_road(tab)
   keep_as(tab, "The Salt Road")
   blow(tab, kept)
   tab.click("Cross again")
@@ -106,7 +104,8 @@ test "a kept crossing's journey stays out of its trial, and the better record of
 
 test "an arrival goes to its own crossing alone, only when that's kept, and only once" {
   set_time_limit(240s)
-  tab = draft_salt_road()
+  tab = open_game()
+  draw_salt_road(tab)
   try_it(tab)
   blow(tab, "north north west south")
   go_back(tab)
@@ -149,7 +148,8 @@ test "Try it is offered just when Keep is, and a reload forgets the trial and op
 
 test "a new title keeps a trial, any other edit has its own, and undoing that brings it back" {
   set_time_limit(240s)
-  tab = draft_salt_road()
+  tab = open_game()
+  draw_salt_road(tab)
   try_it(tab)
   blow(tab, "north north")
   go_back(tab)

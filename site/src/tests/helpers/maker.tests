@@ -1,5 +1,7 @@
-// What the tests of the workshop do and see.
+// What the tests of the workshop do and see. Squares count from 1, as they do on the page.
 import test_tabs { BrowserTab, becomes_true, css }
+import ../../rules/examples { salt_road }
+import ./player { link_to }
 
 pub fn square(column: Int, row: Int) -> Text { css("#square-{column}-{row}") }
 
@@ -98,6 +100,17 @@ pub fn make_salt_road_by_touch(tab: BrowserTab) {
   tab.type("Title", "The Salt Road")
   tab.type("Winds to the north", "2")
   for wind in ["east", "south", "west"] { tab.type("Winds to the {wind}", "1") }
+}
+
+// These two leave The Salt Road in the workshop. Only the copy has it among "Your crossings" too.
+pub fn draw_salt_road(tab: BrowserTab) {
+  start_draft(tab, "Start a blank draft")
+  make_salt_road_by_touch(tab)
+}
+
+pub fn copy_salt_road(tab: BrowserTab, title: Str = "Salt") {
+  tab.visit(link_to(title, salt_road))
+  start_draft(tab)
 }
 
 pub const salt_road_in_words: List<Text> = [
