@@ -75,7 +75,7 @@ These are only tested.
 - For random lines of dunes, each arrow joins its dune's two squares, keeps off any well's water, and runs along no other arrow.
 - **The desert in words is the journey's present position,** after every step of two tabs' random play, and against answers worked out by hand. No real screen reader has been tried.
 - In windows from 320 by 320 up, the whole desert is painted, and is in sight without scrolling, and a loss's card hides no square. From the sizes given below, the water, the winds and Undo are in sight with it.
-- In fourteen windows, no words lie over a square during a forecast, a refused wind, a loss, a failed save or a message in the workshop, and the newest can be read without scrolling.
+- In seventeen windows, no words lie over a square during a forecast, a refused wind, a loss, a failed save or a message in the workshop, and the newest can be read without scrolling.
 - The page's words and figures, its three endings, gestures, keys and Undo.
 - Coming back from another real tab starts no forecast, after random clicks, taps, keys and drags.
 - Letting go of a drag releases its wind only if that's still the one that's aimed. So after a key such as H or Z, it releases nothing unless the pointer has moved again.

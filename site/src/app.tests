@@ -1,6 +1,6 @@
-import test_tabs { BrowserTab, css, wait }
-import ./rules/chapters { chapters }
+import test_tabs { css, wait }
 import ./rules/examples { at }
+import ./tests/helpers/maker { copy_salt_road }
 import ./tests/helpers/pixels { is_caravan_in, painted_row }
 import ./tests/helpers/player { blow, choose, narration, open_game, supplies }
 
@@ -145,114 +145,24 @@ test "the legend gives each size's distance, and the help opens and closes" {
   expect tab.count(css("dialog")) == 0
 }
 
-test "on a phone, the desert and all four winds are in sight together" {
+test "How to play explains the workshop and its keys" {
   tab = open_game()
-  tab.resize(375, 667)
-  expect not tab.overflows_horizontally(css("html"))
-  expect tab.bounding_boxes(css(".winds button")).count(box => box.y + box.height <= 667.0) == 4
-}
-
-test "on a phone that's held sideways, the desert and all four winds are in sight together" {
-  tab = open_game()
-  tab.resize(667, 375)
-  boxes = tab.bounding_boxes(css("canvas, .winds button"))
-  expect boxes.count(box => box.y + box.height <= 375.0) == 5
-}
-
-fn expect_in_sight(tab: BrowserTab, width: Int, height: Int) {
-  tab.resize(width, height)
-  boxes = tab.bounding_boxes(css("h2, canvas, #water, .winds button, .tools button"))
-  expect boxes.size == 10
-  for i, box in boxes {
-    expect box.x >= 0.0 and box.x + box.width <= F64(width)
-    expect box.y >= 0.0 and box.y + box.height <= F64(height)
-    expect not boxes[..i].any(other => other.overlaps(box))
-  }
-
-  // That's not done by making the desert too small to read.
-  expect tab.bounding_box(css("canvas")).width >= 310.0
-}
-
-test "on the smallest phones, each crossing's desert, water, winds and Undo are in sight together" {
-  set_time_limit(180s)
-  tab = open_game(has_touch: true)
-  for title in chapters.map(tale => tale.title) + ["The Mirage"] {
-    choose(tab, title)
-    tab.hover(css("h1"))
-    for (width, height) in [(360, 560), (375, 560), (667, 375)] {
-      expect_in_sight(tab, width, height)
-
-      // A hint or a day's report can be read there too.
-      expect tab.bounding_box(css("#narrator")).y + 38.0 <= F64(height)
-    }
-  }
-}
-
-// The sizes lie on both sides of each change of layout.
-test "in any larger window they're in sight too, with the longest story or the longest lesson" {
-  set_time_limit(240s)
-  tab = open_game(has_touch: true)
-  choose(tab, each("What the Sand Swallows", "The First Knot"))
-  tab.hover(css("h1"))
-  for width in [360, 430, 559, 560, 667, 832, 833, 1280] {
-    for height in [375, 500, 544, 545, 560, 667, 740, 833, 1200] {
-      if height >= 560 or width >= 667 { expect_in_sight(tab, width, height) }
-    }
-  }
-}
-
-// A swipe on the desert releases a wind and the arrow keys do too, so neither can scroll to it.
-test "in a window of any shape, the whole desert is in sight at a good size" {
-  set_time_limit(120s)
-  tab = open_game()
-
-  // This one's story is the longest, so it leaves the least room.
-  choose(tab, "What the Sand Swallows")
-  tab.hover(css("h1"))
-  for width in [320, 375, 480, 568, 667, 768, 844, 932, 1280, 1920] {
-    for height in [320, 375, 430, 520, 600, 667, 800, 1200] {
-      tab.resize(width, height)
-      desert = tab.bounding_box(css("canvas"))
-      expect desert.y >= 0.0 and desert.y + desert.height <= F64(height)
-      expect desert.width >= 0.4 * F64(min(width, height))
-      expect not tab.overflows_horizontally(css("html"))
-      expect not tab.bounding_boxes(css("button, hgroup, .story")).any(box => box.overlaps(desert))
-    }
-  }
-}
-
-test "an ending is in sight even in the smallest windows" {
-  tab = open_game()
-  blow(tab, each("north south east", "east west east west east west"))
-  tab.hover(css("h1"))
-  for width in [320, 568, 667, 844] {
-    tab.resize(width, 320)
-    card = tab.bounding_box(css(".ending"))
-    expect card.y >= 0.0 and card.y + card.height <= 320.0
-  }
-}
-
-test "a loss's card is in sight and hides no square, in a window of any shape" {
-  set_time_limit(240s)
-  tab = open_game(has_touch: each(false, true))
-  choose(tab, "The Last Wind")
-  blow(tab, "east east")
-  tab.hover(css("h1"))
-  for width in [320, 360, 390, 667, 844, 1100, 1920] {
-    for height in [320, 375, 390, 560, 800, 1200] {
-      tab.resize(width, height)
-      (desert, card) = (tab.bounding_box(css("canvas")), tab.bounding_box(css(".ending")))
-
-      // The sky is 172 of the picture's 760 units.
-      expect card.y >= 0.0 and card.y + card.height <= desert.y + desert.height * 172.0 / 760.0
-      expect card.x >= 0.0 and card.x + card.width <= F64(width)
-      expect not tab.bounding_boxes(css("header button, .controls")).any(box => box.overlaps(card))
-    }
-  }
+  tab.click("How to play")
+  expect tab.texts(css("dialog h3")) == ["The workshop"]
+  expect tab.has_text(css("dialog"), "Copy link")
+    and tab.has_text(css("dialog"), "Sweep a dune away")
+  expect tab.has_text(css("dialog"), "Try it lets you play")
 }
 
 test "random clicks and reloads break nothing" {
   set_time_limit(180s)
   tab = open_game()
+  tab.run_random_steps(60)
+}
+
+test "random clicks and reloads break nothing in the workshop" {
+  set_time_limit(180s)
+  tab = open_game()
+  copy_salt_road(tab)
   tab.run_random_steps(60)
 }

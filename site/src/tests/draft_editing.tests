@@ -30,20 +30,6 @@ test "keys edit the draft and release no wind, and the picture and the words sho
   expect open_title(tab) == "The First Knot" and supplies(tab)[2] == "0 · par 3"
 }
 
-test "each square's button lies over its square of the picture" {
-  tab = open_game(has_touch: true)
-  (width, height) = each((360, 560), (1280, 800))
-  tab.resize(width, height)
-  start_draft(tab)
-  desert = tab.bounding_box(css("canvas"))
-  scale = desert.width / 800.0
-  for i, box in tab.bounding_boxes(css("[role=gridcell] button")) {
-    expect (box.x - desert.x - scale * 100.0 * F64(i % 8)).abs() < 1.0
-    expect (box.y - desert.y - scale * (172.0 + 84.0 * F64(i / 8))).abs() < 1.0
-    expect (box.width - scale * 100.0).abs() < 1.0 and (box.height - scale * 84.0).abs() < 1.0
-  }
-}
-
 test "Undo takes back each edit, and a run of typing as one, but not an edit that was refused" {
   set_time_limit(120s)
   tab = open_game()

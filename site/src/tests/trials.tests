@@ -2,8 +2,8 @@
 import test_tabs { BrowserTab, css }
 import ../rules/examples { salt_road }
 import ./helpers/maker {
-  draw_salt_road, go_back, keep_as, make_salt_road_by_touch, mark, salt_road_in_words, start_draft,
-  try_it, verdict,
+  draw_salt_road, go_back, keep_as, make_salt_road_by_touch, mark, press_button, salt_road_in_words,
+  start_draft, try_it, verdict,
 }
 import ./helpers/player {
   blow, in_words, link_to, narration, open_game, open_title, remove, supplies, yours,
@@ -165,4 +165,17 @@ test "a new title keeps a trial, any other edit has its own, and undoing that br
   tab.click("Undo")
   try_it(tab)
   expect supplies(tab) == ["1 of 3", "1 of 3", "2 · par 4"]
+}
+
+test "a trial is opened, played and left by keyboard alone" {
+  set_time_limit(120s)
+  tab = open_game()
+  tab.resize(360, 560)
+  start_draft(tab)
+  expect verdict(tab).starts_with("Par 3, ")
+  press_button(tab, "Try it")
+  tab.press("up")
+  expect supplies(tab)[2] == "1 · par 3"
+  press_button(tab, "Back to the workshop")
+  expect open_title(tab) == "The workshop" and tab.is_focused("Try it")
 }
