@@ -40,6 +40,14 @@ test "arriving ends the journey, with stars for using few winds" {
   expect tab.count(css(".ending .earned")) == 3
 }
 
+test "arriving leads on to the next crossing, which starts afresh" {
+  tab = open_game()
+  blow(tab, "north south east")
+  tab.click("Next crossing")
+  expect tab.is_visible("Crossing 2 of 12") and tab.is_visible("Hare and Tortoise")
+  expect supplies(tab) == ["6 of 6", "0 of 4", "0 · par 4"] and tab.is_disabled("Undo")
+}
+
 test "running dry ends the journey, and the last day can be taken back" {
   tab = open_game()
   blow(tab, "east west east west east west")
@@ -152,6 +160,16 @@ test "How to play explains the workshop and its keys" {
   expect tab.has_text(css("dialog"), "Copy link")
     and tab.has_text(css("dialog"), "Sweep a dune away")
   expect tab.has_text(css("dialog"), "Try it lets you play")
+}
+
+test "the sound can be turned off in the middle of a day, and stays off" {
+  tab = open_game()
+  tab.click("Blow north")
+  tab.click("Mute")
+  tab.reload()
+  tab.click("Blow south")
+  expect tab.is_visible("Unmute") and supplies(tab) == ["4 of 6", "2 of 3", "2 · par 3"]
+  expect tab.browser_messages() == []
 }
 
 test "random clicks and reloads break nothing" {

@@ -141,3 +141,11 @@ test "the keys still work after a click has used up a wind" {
   tab.press("z")
   expect supplies(tab)[2] == "2 · par 3"
 }
+
+test "the keys release no wind behind a dialog" {
+  tab = open_game()
+  tab.click("Crossings")
+  tab.press("up")
+  tab.press("escape")
+  expect tab.count(css("dialog")) == 0 and tab.is_disabled("Undo")
+}

@@ -1,16 +1,12 @@
-// Each crossing keeps its own unfinished journey.
-import test_tabs { BrowserTab, css }
-import time { Date }
-import ./helpers/player { blow, choose, open_game, supplies }
-
-with test_tabs
-
-// The caption and the winds used of each journey in the open list.
-fn listed(tab: BrowserTab) -> List<Text> {
-  tab.texts(css("dialog button:has(.used) :is(small, .used)")).chunks(2).map(it => it.join(": "))
+// Each crossing keeps its own unfinished journey, and the bookmark says which one a reload opens.
+import test_tabs { css }
+import ../rules/examples { salt_road }
+import ./helpers/player {
+  blow, choose, link_to, listed_journeys, open_game, open_title, remove, stars_by_crossing,
+  supplies,
 }
 
-fn mirages(tab: BrowserTab) -> List<Text> { tab.texts(css("dialog :is(p + button, ul) small")) }
+with test_tabs
 
 test "a journey outlasts a look at another crossing and a reload, and Undo steps back through it" {
   set_time_limit(120s)
@@ -22,7 +18,7 @@ test "a journey outlasts a look at another crossing and a reload, and Undo steps
   tab.reload()
   expect tab.is_visible("Hare and Tortoise") and supplies(tab) == ["4 of 6", "2 of 4", "2 · par 4"]
   tab.click("Crossings")
-  expect listed(tab) == ["2: 2 winds used", "12: 3 winds used"]
+  expect listed_journeys(tab) == ["2: 2 winds used", "12: 3 winds used"]
   tab.click(css("dialog strong", text: "The Last Wind"))
   expect supplies(tab) == ["2 of 2", "2 of 9", "3 · par 10"]
   tab.click("Undo")
@@ -43,7 +39,7 @@ test "Next crossing resumes a journey, and a crossing that was left after arrivi
   expect supplies(tab) == ["6 of 6", "0 of 3", "0 · par 3"] and tab.is_disabled("Undo")
   tab.click("Crossings")
   expect tab.count(css("dialog li:first-child .earned")) == 3
-  expect listed(tab) == ["2: 1 wind used"]
+  expect listed_journeys(tab) == ["2: 1 wind used"]
 }
 
 test "a lost journey is shown again, and its last day can be taken back" {
@@ -75,7 +71,7 @@ test "two tabs that play at once keep both journeys" {
   // A list that's left open follows the other tabs.
   third.click("Crossings")
   first.click("Undo")
-  expect listed(third) == ["2: 1 wind used", "12: 1 wind used"]
+  expect listed_journeys(third) == ["2: 1 wind used", "12: 1 wind used"]
 }
 
 test "a journey that was saved in the bookmark alone becomes its crossing's" {
@@ -127,7 +123,7 @@ test "while storage is full a journey lasts for the visit, and its next move sav
   choose(tab, "The First Knot")
   expect supplies(tab)[2] == "1 · par 3"
   tab.click("Crossings")
-  expect listed(tab) == ["1: 1 wind used"] and tab.is_visible(css("#unsaved"))
+  expect listed_journeys(tab) == ["1: 1 wind used"] and tab.is_visible(css("#unsaved"))
   tab.click("Close")
   tab.set_storage_full(false)
   tab.press("down")
@@ -140,40 +136,79 @@ test "while storage is full a journey lasts for the visit, and its next move sav
   expect supplies(tab)[2] == "2 · par 3"
 }
 
-test "an earlier date's Mirage is offered while it's unfinished or open" {
-  set_time_limit(120s)
+test "a journey goes on after a reload, or after choosing the same crossing" {
   tab = open_game()
-  tab.store(:local, "bookmark", `{"tale":{"mirage":"2027-01-08"},"winds":["west"]}`)
+  choose(tab, "Hare and Tortoise")
+  blow(tab, "east south")
   tab.reload()
-  expect supplies(tab) == ["1 of 2", "0 of 6", "1 · par 6"]
-  choose(tab, "The First Knot")
+  choose(tab, "Hare and Tortoise")
+  expect supplies(tab) == ["4 of 6", "2 of 4", "2 · par 4"]
+  tab.click("Undo")
   tab.reload()
-  tab.click("Crossings")
-  expect mirages(tab) == ["Mar 1, 2027", "Jan 8, 2027"]
-  expect listed(tab) == ["Jan 8, 2027: 1 wind used"]
-  tab.click(css("dialog small", text: "Jan 8, 2027"))
-  expect tab.is_visible("January 8, 2027") and supplies(tab) == ["1 of 2", "0 of 6", "1 · par 6"]
-
-  tab.click("Start over")
-  tab.click("Crossings")
-  expect mirages(tab) == ["Mar 1, 2027", "Jan 8, 2027"] and listed(tab) == []
-  tab.click(css("dialog strong", text: "The First Knot"))
-  tab.click("Crossings")
-  expect mirages(tab) == ["Mar 1, 2027"]
+  expect supplies(tab) == ["5 of 6", "1 of 4", "1 · par 4"]
 }
 
-test "a year of unfinished Mirages is listed newest first, with none for one that's damaged" {
-  set_time_limit(180s)
-  tab = open_game()
-  for date in Date { year: 2026, month: 3, day: 1 }.through(Date { year: 2027, month: 3, day: 1 }) {
-    journey = "\{\"tale\":\{\"mirage\":\"{date}\"},\"winds\":[\"west\"]}"
-    tab.store(:local, "journey mirage {date}", journey, is_heard: false)
-  }
+test "choosing the open crossing makes it the one that a reload opens, even if it has arrived" {
+  set_time_limit(120s)
+  (winds, figures, stars) = each(
+    ("east", "5 of 6, 0 of 3, 1 · par 3", 0),
+    ("north south east", "3 of 6, 3 of 3, 3 · par 3", 3),
+  )
+  (first, second) = (open_game(), open_game())
+  blow(first, winds)
+  choose(second, "The Last Wind")
+  choose(first, "The First Knot")
+  expect supplies(first).join(", ") == figures and first.count(css(".ending .earned")) == stars
+  first.reload()
+  expect open_title(first) == "The First Knot"
+  expect supplies(first).join(", ") == figures and first.count(css(".ending .earned")) == stars
+}
 
-  tab.store(:local, "journey mirage 2027-02-27", "nonsense")
-  tab.click("Crossings")
-  dates = mirages(tab)
-  expect dates.size == 365 and listed(tab).size == 365
-  expect dates[..3] == ["Mar 1, 2027", "Feb 28, 2027", "Feb 26, 2027"]
-  expect dates.last() == "Mar 1, 2026"
+test "choosing the open crossing leaves its Undo as it is" {
+  tab = open_game()
+  blow(tab, "east")
+  tab.click("Start over")
+  choose(tab, "The First Knot")
+  tab.click("Undo")
+  expect supplies(tab)[2] == "1 · par 3"
+}
+
+test "removing the open crossing chooses no other, so a reload opens the one that was last chosen" {
+  set_time_limit(120s)
+  (first, second) = (open_game(), open_game())
+  first.visit(link_to("Salt", salt_road))
+  choose(second, "The Last Wind")
+  remove(first, "Salt")
+  expect open_title(first) == "The First Knot"
+  first.reload()
+  expect open_title(first) == "The Last Wind"
+}
+
+test "a choice is saved even by a tab that didn't hear of the one before" {
+  tab = open_game()
+  blow(tab, "east")
+  tab.store(:local, "bookmark", `{"tale":{"chapter":12},"winds":[]}`, is_heard: false)
+  choose(tab, "The First Knot")
+  tab.reload()
+  expect open_title(tab) == "The First Knot" and supplies(tab)[2] == "1 · par 3"
+}
+
+test "a bookmark that makes no sense opens the first crossing" {
+  tab = open_game()
+  choose(tab, "Hare and Tortoise")
+  blow(tab, "east")
+  sound = tab.stored(:local, "bookmark") else panic("nothing was saved")
+  tab.store(:local, "bookmark", each("nonsense", sound.replace("2", "99")))
+  tab.reload()
+  expect tab.is_visible("The First Knot") and tab.is_disabled("Undo")
+}
+
+test "a bookmark can't spend winds that the bag lacks, and finishing it earns an honest score" {
+  tab = open_game()
+  winds = `["east","east","east","east","east"]`
+  tab.store(:local, "bookmark", "\{\"tale\":\{\"chapter\":1},\"winds\":{winds}}")
+  tab.reload()
+  expect supplies(tab) == ["3 of 6", "2 of 3", "3 · par 3"]
+  blow(tab, "north")
+  expect stars_by_crossing(tab) == "2 0 0 0 0 0 0 0 0 0 0 0"
 }

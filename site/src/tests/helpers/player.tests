@@ -62,3 +62,16 @@ pub fn supplies(tab: BrowserTab) -> List<Text> { tab.texts(css("#water, #stages,
 pub fn narration(tab: BrowserTab) -> Text { tab.texts(css("#narrator")).join("") }
 
 pub fn in_words(tab: BrowserTab) -> List<Text> { tab.texts(css("#survey li")) }
+
+// The stars that the list of crossings shows for each chapter.
+pub fn stars_by_crossing(tab: BrowserTab) -> Text {
+  tab.click("Crossings")
+  stars = List.filled_by(12, i => "{tab.count(css("dialog li:nth-child({i + 1}) .earned"))}")
+  tab.click("Close")
+  stars.join(" ")
+}
+
+// The caption and the winds used of each journey in the open list.
+pub fn listed_journeys(tab: BrowserTab) -> List<Text> {
+  tab.texts(css("dialog button:has(.used) :is(small, .used)")).chunks(2).map(it => it.join(": "))
+}
