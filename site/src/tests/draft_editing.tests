@@ -2,7 +2,7 @@
 import test_tabs { BrowserTab, css, wait }
 import ../rules/examples { at }
 import ./helpers/maker {
-  counts, heap, make_salt_road_by_keys, mark, report, salt_road_in_words, square, start_draft,
+  counts, heap, make_salt_road_by_keys, mark, salt_road_in_words, square, start_draft,
 }
 import ./helpers/pixels { color, is_caravan_in, painted_row, scale_in }
 import ./helpers/player { blow, choose, in_words, open_game, open_title, supplies }
@@ -28,26 +28,6 @@ test "keys edit the draft and release no wind, and the picture and the words sho
 
   tab.click("Leave")
   expect open_title(tab) == "The First Knot" and supplies(tab)[2] == "0 · par 3"
-}
-
-test "Undo takes back each edit, and a run of typing as one, but not an edit that was refused" {
-  set_time_limit(120s)
-  tab = open_game()
-  start_draft(tab)
-  outset = in_words(tab)
-  heap(tab, 7, 1, 1)
-  tab.type("Title", "Zig zag")
-  tab.type("Winds to the west", "0")
-  mark(tab, "Road", 8, 7)
-  expect report(tab) == "The road goes on north, east, south or west from (4, 1)."
-
-  tab.press("z")
-  expect counts(tab) == "3 3 3 3 6" and tab.value("Title") == "Zig zag"
-  tab.click("Undo")
-  expect tab.value("Title") == "The First Knot"
-    and in_words(tab).has("A dune of size 7 is at (1, 1).")
-  tab.click("Undo")
-  expect in_words(tab) == outset and tab.is_disabled("Undo")
 }
 
 fn is_asking(tab: BrowserTab) -> Bool { tab.is_visible("Start another draft?") }

@@ -1,11 +1,31 @@
 // Each Undo in the workshop takes back exactly one edit, the latest.
 import random { Rng }
 import test_tabs { BrowserTab }
-import ./helpers/maker { counts, keep_as, square, start_draft, verdict }
-import ./helpers/player { in_words, link_to, open_game }
 import ../rules/examples { salt_road }
+import ./helpers/maker { counts, heap, keep_as, mark, report, square, start_draft, verdict }
+import ./helpers/player { in_words, link_to, open_game }
 
 with test_tabs
+
+test "Undo takes back each edit, and a run of typing as one, but not an edit that was refused" {
+  set_time_limit(120s)
+  tab = open_game()
+  start_draft(tab)
+  outset = in_words(tab)
+  heap(tab, 7, 1, 1)
+  tab.type("Title", "Zig zag")
+  tab.type("Winds to the west", "0")
+  mark(tab, "Road", 8, 7)
+  expect report(tab) == "The road goes on north, east, south or west from (4, 1)."
+
+  tab.press("z")
+  expect counts(tab) == "3 3 3 3 6" and tab.value("Title") == "Zig zag"
+  tab.click("Undo")
+  expect tab.value("Title") == "The First Knot"
+    and in_words(tab).has("A dune of size 7 is at (1, 1).")
+  tab.click("Undo")
+  expect in_words(tab) == outset and tab.is_disabled("Undo")
+}
 
 fn type_over_last_letter(tab: BrowserTab, letters: Str) {
   tab.focus("Title")

@@ -1,16 +1,70 @@
-// Opening a link, and playing the crossing that it brings.
-import test_tabs { css }
-import ./helpers/maker { go_back, start_draft, try_it, verdict }
-import ./helpers/player {
-  all_stored, blow, choose, link_to, open_game, open_title, supplies, yours,
-}
+// Copying a link, opening it, and playing the crossing that it brings.
+import test_tabs { css, in_row }
 import ../rules/bag { Bag }
 import ../rules/chapters { chapters }
 import ../rules/chart
 import ../rules/crossing { Crossing }
 import ../rules/examples { at, salt_road }
+import ../state/copying { Copier }
+import ./helpers/maker {
+  copy_salt_road, draw_salt_road, go_back, keep_as, salt_road_in_words, start_draft, try_it,
+  verdict,
+}
+import ./helpers/player {
+  all_stored, blow, choose, in_words, link_to, open_game, open_title, supplies, yours,
+}
 
 with test_tabs
+
+test "a copied link has the crossing and its title, and none of the play" {
+  set_time_limit(120s)
+  title = "Sel & sable #1 <é> 100% 🐪"
+  tab = open_game()
+  tab.visit(link_to(title, salt_road))
+  blow(tab, "west")
+  tab.click("Crossings")
+  tab.click("Copy link")
+  expect tab.is_visible("The link is copied.") and tab.count(css("textarea")) == 0
+  address = tab.copied() else panic("nothing was copied")
+  expect address.starts_with("http") and address.ends_with(link_to(title, salt_road))
+
+  friend = open_game(browser: "friend")
+  friend.visit("/#{address.cut('#').1 else ""}")
+  expect open_title(friend) == title and supplies(friend) == ["3 of 3", "0 of 3", "0 · par 4"]
+}
+
+test "Copy link gives its own row's crossing, and not the open one" {
+  set_time_limit(240s)
+  tab = open_game()
+  draw_salt_road(tab)
+  keep_as(tab, "The Salt Road")
+  choose(tab, "The First Knot")
+  start_draft(tab)
+  keep_as(tab, "The First Knot")
+  tab.click("Crossings")
+  expect tab.texts(css("#yours [aria-current] strong")) == ["The First Knot"]
+  tab.click(in_row("The Salt Road", "Copy link"))
+
+  friend = open_game(browser: "friend")
+  friend.visit("/#{tab.copied()?.cut('#').1 else ""}")
+  expect open_title(friend) == "The Salt Road" and supplies(friend)[2] == "0 · par 4"
+  expect in_words(friend) == salt_road_in_words
+}
+
+data Refusing {}
+
+Refusing is Copier {
+  fn put(self, _text: Str) -> Copier.put { :refused }
+}
+
+test "a link that the browser won't copy is shown" with test_tabs, Copier = Refusing {} {
+  tab = open_game()
+  tab.visit(link_to("Salt", salt_road))
+  tab.click("Crossings")
+  tab.click("Copy link")
+  expect tab.value("Link").ends_with(link_to("Salt", salt_road)) and tab.is_focused("Link")
+  expect tab.is_visible("This browser wouldn't copy the link, so here it is.")
+}
 
 test "a link adds its crossing and opens it, once, and then resumes it under the player's title" {
   set_time_limit(120s)
@@ -115,4 +169,41 @@ test "a crossing with the most stages, winds and ways opens, and has a hint, a v
   go_back(tab)
   tab.click("Keep")
   expect yours(tab) == ["par 12, Bare, 3 stars"]
+}
+
+test "a friend opens a link, renames its crossing, removes it and opens the link again" {
+  set_time_limit(240s)
+  title = "Sel & sable #1 <é> 100% 🐪"
+  sender = open_game()
+  copy_salt_road(sender, "The Salt Road")
+  keep_as(sender, title)
+  blow(sender, "west")
+  sender.click("Crossings")
+  sender.click("Copy link")
+  address = "/#{sender.copied()?.cut('#').1 else ""}"
+  sender.close()
+
+  tab = test_tabs.open_blank_tab("friend")
+  tab.set_frame_rate(4)
+  tab.visit(address)
+  expect open_title(tab) == title and supplies(tab)[2] == "0 · par 4"
+  blow(tab, "north north")
+  start_draft(tab)
+  keep_as(tab, "Mine")
+  choose(tab, "The First Knot")
+  tab.reload()
+  expect open_title(tab) == "The First Knot"
+
+  // A link leaves the workshop too.
+  start_draft(tab, "Go on with your draft")
+  tab.visit(address)
+  expect open_title(tab) == "Mine" and supplies(tab) == ["1 of 3", "1 of 3", "2 · par 4"]
+  expect yours(tab) == ["par 4, Mine, 2 winds used, 0 stars"]
+  tab.click("Crossings")
+  tab.click(in_row("Mine", "Remove"))
+  tab.click(css("dialog.confirm button", text: "Remove"))
+  tab.reload()
+  expect open_title(tab) == "The First Knot" and yours(tab) == []
+  tab.visit(address)
+  expect open_title(tab) == title and yours(tab) == ["par 4, {title}, 0 stars"]
 }

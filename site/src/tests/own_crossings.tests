@@ -1,48 +1,107 @@
-// Sending and removing the player's own crossings, and what other tabs and damage do to them.
+// Keeping, renaming and removing the player's own crossings, with other tabs and damage too.
 import test_tabs { BrowserTab, css }
-import ./helpers/player {
-  all_stored, blow, choose, link_to, open_game, open_title, remove, supplies, yours,
-}
 import ../rules/chapters { chapters }
 import ../rules/examples { salt_road }
-import ../state/copying { Copier }
+import ./helpers/maker {
+  draw_salt_road, heap, keep_as, make_salt_road_by_keys, make_salt_road_by_touch, mark,
+  press_button, salt_road_in_words, start_draft, tab_to, verdict,
+}
+import ./helpers/player {
+  all_stored, blow, choose, in_words, link_to, open_game, open_title, remove, supplies, yours,
+}
 
 with test_tabs
 
+fn expect_salt_road_plays(tab: BrowserTab) {
+  expect open_title(tab) == "The Salt Road" and supplies(tab) == ["3 of 3", "0 of 3", "0 · par 4"]
+  blow(tab, "north north west east south")
+  expect tab.count(css(".ending .earned")) == 2
+  tab.click("Cross again")
+  blow(tab, "north north west south")
+  expect tab.count(css(".ending .earned")) == 3
+  expect yours(tab) == ["par 4, The Salt Road, 3 stars"]
+  tab.click("Crossings")
+  expect tab.texts(css("#total")) == ["You have 0 of 36 stars."]
+}
+
+test "The Salt Road is made and kept by keyboard alone" {
+  set_time_limit(240s)
+  tab = open_game()
+  press_button(tab, "Crossings")
+  press_button(tab, "Start a blank draft")
+  make_salt_road_by_keys(tab)
+  expect verdict(tab) == "Par 4, in 3 ways."
+  tab_to(tab, "Waterskins")
+  tab.press("up")
+  expect verdict(tab) == "It can't be crossed." and tab.is_disabled("Keep")
+  press_button(tab, "Undo")
+  tab.reload()
+  expect tab.value("Title") == "The Salt Road" and verdict(tab) == "Par 4, in 3 ways."
+  press_button(tab, "Keep")
+  expect_salt_road_plays(tab)
+}
+
+test "The Salt Road is made and kept by touch, on the smallest phone" {
+  set_time_limit(240s)
+  tab = open_game(has_touch: true)
+  tab.resize(360, 560)
+  tab.tap("Crossings")
+  tab.tap("Start a blank draft")
+  make_salt_road_by_touch(tab)
+  expect verdict(tab) == "Par 4, in 3 ways." and in_words(tab) == salt_road_in_words
+  tab.type("Waterskins", "2")
+  expect verdict(tab) == "It can't be crossed." and tab.is_disabled("Keep")
+  tab.tap("Undo")
+  tab.reload()
+  expect tab.value("Title") == "The Salt Road" and verdict(tab) == "Par 4, in 3 ways."
+  tab.tap("Keep")
+  expect tab.bounding_box(css("header")).y == 0.0
+  expect_salt_road_plays(tab)
+}
+
+test "keeping the same crossing again only renames it, and a changed copy is a new one" {
+  set_time_limit(240s)
+  tab = open_game()
+  tab.visit(link_to("The Salt Road", salt_road))
+  blow(tab, "north north west south")
+  start_draft(tab)
+  mark(tab, "Sweep", 3, 1)
+  heap(tab, 2, 3, 1)
+  keep_as(tab, " Brine ")
+  expect open_title(tab) == "Brine" and yours(tab) == ["par 4, Brine, 3 stars"]
+
+  // The draft has been kept, so there's nothing to ask.
+  start_draft(tab)
+  mark(tab, "Sweep", 3, 1)
+  expect verdict(tab) == "Par 3, in 4 ways."
+  keep_as(tab, "Brine")
+  expect supplies(tab)[2] == "0 · par 3"
+  expect yours(tab) == ["par 3, Brine, 0 stars", "par 4, Brine, 3 stars"]
+
+  // Renaming the older one leaves it in its place.
+  tab.visit(link_to("Any", salt_road))
+  start_draft(tab)
+  keep_as(tab, "Old")
+  expect yours(tab) == ["par 3, Brine, 0 stars", "par 4, Old, 3 stars"]
+}
+
+test "two tabs keep a crossing each, a third lists both, and a rename reaches an open one" {
+  set_time_limit(240s)
+  (first, second) = (open_game(), open_game())
+  draw_salt_road(first)
+  keep_as(first, "The Salt Road")
+  start_draft(second)
+  keep_as(second, "The First Knot")
+  third = open_game()
+  expect yours(third) == ["par 3, The First Knot, 0 stars", "par 4, The Salt Road, 0 stars"]
+
+  start_draft(third)
+  keep_as(third, "Knot")
+  expect open_title(second) == "Knot" and open_title(first) == "The Salt Road"
+}
+
 fn keys_of_own(tab: BrowserTab) -> List<Text> {
   all_stored(tab).filter((key, text) => "{key} {text else ""}".contains("made")).keys()
-}
-
-test "a copied link has the crossing and its title, and none of the play" {
-  set_time_limit(120s)
-  title = "Sel & sable #1 <é> 100% 🐪"
-  tab = open_game()
-  tab.visit(link_to(title, salt_road))
-  blow(tab, "west")
-  tab.click("Crossings")
-  tab.click("Copy link")
-  expect tab.is_visible("The link is copied.") and tab.count(css("textarea")) == 0
-  address = tab.copied() else panic("nothing was copied")
-  expect address.starts_with("http") and address.ends_with(link_to(title, salt_road))
-
-  friend = open_game(browser: "friend")
-  friend.visit("/#{address.cut('#').1 else ""}")
-  expect open_title(friend) == title and supplies(friend) == ["3 of 3", "0 of 3", "0 · par 4"]
-}
-
-data Refusing {}
-
-Refusing is Copier {
-  fn put(self, _text: Str) -> Copier.put { :refused }
-}
-
-test "a link that the browser won't copy is shown" with test_tabs, Copier = Refusing {} {
-  tab = open_game()
-  tab.visit(link_to("Salt", salt_road))
-  tab.click("Crossings")
-  tab.click("Copy link")
-  expect tab.value("Link").ends_with(link_to("Salt", salt_road)) and tab.is_focused("Link")
-  expect tab.is_visible("This browser wouldn't copy the link, so here it is.")
 }
 
 test "removing asks first, takes the journey and the record, and opens The First Knot" {
