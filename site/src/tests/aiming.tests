@@ -42,6 +42,24 @@ test "a drag across the desert releases the wind that blows that way" {
   expect narration(tab).starts_with("Day 1. The wind blew {wind}.")
 }
 
+fn drag_by(tab: BrowserTab, dx: F64, dy: F64) {
+  tab.point_at(css("canvas"), 300, 300)
+  tab.pointer_down()
+  tab.point_at(css("canvas"), 300.0 + dx, 300.0 + dy)
+  tab.pointer_up()
+}
+
+test "a short drag releases nothing, and one that goes as far up as across releases north" {
+  tab = open_game()
+  drag_by(tab, 20, 0)
+  expect winds_left(tab) == [3, 3, 3, 3]
+  drag_by(tab, 30, 0)
+  expect winds_left(tab) == [3, 2, 3, 3]
+  tab.click("Undo")
+  drag_by(tab, 40, -40)
+  expect winds_left(tab) == [2, 3, 3, 3]
+}
+
 test "a drag releases nothing if it comes back, is interrupted, or gains a second finger" {
   tab = open_game()
   tab.finger_down(css("canvas"), 300, 300)

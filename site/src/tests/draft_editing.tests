@@ -2,7 +2,8 @@
 import test_tabs { BrowserTab, css, wait }
 import ../rules/examples { at }
 import ./helpers/maker {
-  counts, heap, make_salt_road_by_keys, mark, salt_road_in_words, square, start_draft,
+  counts, heap, make_salt_road_by_keys, mark, press, report, salt_road_in_words, square,
+  start_draft, verdict,
 }
 import ./helpers/pixels { color, is_caravan_in, painted_row, scale_in }
 import ./helpers/player { blow, choose, in_words, open_game, open_title, supplies }
@@ -28,6 +29,52 @@ test "keys edit the draft and release no wind, and the picture and the words sho
 
   tab.click("Leave")
   expect open_title(tab) == "The First Knot" and supplies(tab)[2] == "0 · par 3"
+}
+
+test "the keys stop at each edge, a held key marks only once, and Z takes that back" {
+  set_time_limit(120s)
+  tab = open_game()
+  start_draft(tab, "Start a blank draft")
+  press(tab, "left down 4")
+  expect report(tab) == "(1, 7): dune of size 4"
+  press(tab, "up ".repeat(9) + "right ".repeat(9) + "2")
+  expect report(tab) == "(8, 1): dune of size 2"
+  tab.key_down("w")
+  tab.key_repeat("w")
+  tab.key_up("w")
+  expect report(tab) == "(8, 1): well, dune of size 2"
+  tab.press("z")
+  expect report(tab) == "That's undone."
+  expect in_words(tab)
+    == ["There's no road yet.", "A dune of size 2 is at (8, 1).", "A dune of size 4 is at (1, 7)."]
+}
+
+test "a camp on the start is refused, and a well is dug, filled in and brought back" {
+  set_time_limit(120s)
+  tab = open_game()
+  start_draft(tab)
+  mark(tab, "Camp", 4, 7)
+  expect report(tab) == "A camp has to be on the road, after its start." and tab.is_disabled("Undo")
+  mark(tab, "Well", 5, 3)
+  expect report(tab) == "(5, 3): well" and verdict(tab) == "Par 3, in 3 ways."
+  tab.click(square(5, 3))
+  expect report(tab) == "(5, 3): empty"
+  tab.click("Undo")
+  expect tab.name_of(square(5, 3)) == "(5, 3): well"
+}
+
+test "the Dune tool keeps its size through another tool, and stays in hand through leaving" {
+  set_time_limit(120s)
+  tab = open_game()
+  start_draft(tab)
+  tab.type("Dune size", "7")
+  tab.click("Sweep")
+  mark(tab, "Dune", 1, 1)
+  expect report(tab) == "(1, 1): dune of size 7"
+  tab.click("Leave")
+  start_draft(tab, "Go on with your draft")
+  tab.click(square(2, 1))
+  expect report(tab) == "(2, 1): dune of size 7"
 }
 
 fn is_asking(tab: BrowserTab) -> Bool { tab.is_visible("Start another draft?") }

@@ -132,6 +132,19 @@ test "a link that's cut short, breaks a limit or can't be crossed is refused, an
   expect tab.count(css("dialog")) == 0
 }
 
+test "a link of an unknown version is refused, and an address that's no link is ignored" {
+  set_time_limit(120s)
+  tab = open_game()
+  blow(tab, "east")
+  tab.visit("/#crossing=2.a.b.c")
+  expect tab.texts(css("#refusal p"))
+    == ["The link is from a version of this page that this one doesn't know."]
+  tab.click("Close")
+  tab.visit("/#top")
+  expect tab.count(css("dialog")) == 0 and open_title(tab) == "The First Knot"
+  expect supplies(tab) == ["5 of 6", "0 of 3", "1 · par 3"]
+}
+
 test "a chapter's exact copy has forecasts, hints and Undo, and its own journey and stars" {
   set_time_limit(120s)
   tab = open_game()

@@ -48,6 +48,19 @@ test "arriving leads on to the next crossing, which starts afresh" {
   expect supplies(tab) == ["6 of 6", "0 of 4", "0 · par 4"] and tab.is_disabled("Undo")
 }
 
+test "arriving on the last crossing leads to the list, which marks it and counts its stars" {
+  set_time_limit(120s)
+  tab = open_game()
+  choose(tab, "The Last Wind")
+  blow(tab, "west west south north north west east east north east")
+  expect supplies(tab)[0] == "1 of 2"
+  expect tab.texts(css(".ending p")) == ["You crossed with 10 winds. No guide could use fewer."]
+  expect tab.texts(css(".ending button")) == ["Cross again", "All crossings"]
+  tab.click("All crossings")
+  expect tab.texts(css("dialog [aria-current] strong")) == ["The Last Wind"]
+  expect tab.texts(css("#total")) == ["You have 3 of 36 stars."]
+}
+
 test "running dry ends the journey, and the last day can be taken back" {
   tab = open_game()
   blow(tab, "east west east west east west")

@@ -59,6 +59,19 @@ test "a lost trial is still lost when it's tried again, and isn't carried over" 
   expect yours(tab) == ["par 4, The Salt Road, 0 stars"]
 }
 
+test "a trial's Start over can be undone, but not after going back to the workshop" {
+  set_time_limit(120s)
+  tab = open_game()
+  start_draft(tab)
+  try_it(tab)
+  blow(tab, "north south")
+  tab.click("Start over")
+  expect tab.is_enabled("Undo")
+  go_back(tab)
+  try_it(tab)
+  expect supplies(tab) == ["6 of 6", "0 of 3", "0 · par 3"] and tab.is_disabled("Undo")
+}
+
 test "a trial that has arrived starts afresh, and the best arrival is the kept draft's record" {
   set_time_limit(240s)
   tab = open_game()

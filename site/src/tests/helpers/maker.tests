@@ -50,7 +50,7 @@ pub fn counts(tab: BrowserTab) -> Text {
   "{winds.join(" ")} {tab.value("Waterskins")}"
 }
 
-fn press(tab: BrowserTab, keys: Str) {
+pub fn press(tab: BrowserTab, keys: Str) {
   for key in keys.words() { tab.press(key) }
 }
 
