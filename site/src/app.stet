@@ -3,6 +3,7 @@ import locale
 import site
 import widgets/dialog
 import ./rules/chapters { chapters }
+import ./state/animation
 import ./state/copying { BrowserCopier, Copier }
 import ./state/game
 import ./state/saved
@@ -76,7 +77,7 @@ view Game() {
     <div class="frame">
       <Desert/>
       <Survey/>
-      if game.acting is none { <Ending on.browse={@shows_contents = true}/> }
+      if animation.acting is none { <Ending on.browse={@shows_contents = true}/> }
     </div>
     <div class="controls"><Controls/></div>
   </main>

@@ -1,21 +1,20 @@
 // The crossing that's being played, which is the open one or a trial of the draft.
 import storage
 import widgets/dialog
-import ../picture/playback { Playback }
 import ../rules/book
 import ../rules/chapters { chapters }
 import ../rules/code
 import ../rules/grid { Wind }
-import ../rules/hoopoe { Advice }
-import ../rules/journey { Day }
+import ../rules/hoopoe
 import ../rules/limits
 import ../rules/made { Made, is_par }
 import ../rules/play { Play }
 import ../rules/tale { Tale, TaleId }
 import ../rules/trials { Trials }
+import ./animation
+import ./cues
 import ./saved
 import ./shelf
-import ./sound
 
 var opened = Play(chapters[0])
 pub live open_tale = @opened.tale
@@ -29,23 +28,12 @@ live in_hand = @trial else @opened
 pub live tale = @in_hand.tale
 pub live journey = @in_hand.journey
 
-// The day that's being acted out. The journey has it already.
-pub var acting: Playback? = none
-
-// The wind that the player is thinking of.
-pub var aimed: Wind? = none
-
-// What that wind would do. It isn't shown until the last one has died down.
-pub live foreseen = if @aimed is some(wind) and not @is_blowing {
+// What the aimed wind would do. It isn't shown until the last one has died down.
+pub live foreseen = if cues.aimed is some(wind) and not animation.is_blowing {
   @journey.forecast(wind)
 } else {
   none
 }
-
-live is_blowing = @acting is some(playback) and playback.blowing() < 1.0
-
-// The latest hint, for as long as it applies.
-pub var advice: Advice? = none
 
 pub live can_undo = @in_hand.can_undo()
 
@@ -54,8 +42,8 @@ tested claim @journey.crossing == @tale.crossing and @opened.journey.crossing ==
 tested claim if @tale.id is :made(word) { code.read(word) == @journey.crossing }
 
 // Neither a hint nor a day's acting outlives the position that it was for.
-tested claim if @advice is some(given) { hoopoe.advise(@journey) == given }
-tested claim if @acting is some(playback) { @journey.days.last() == playback.day }
+tested claim if cues.advice is some(given) { hoopoe.advise(@journey) == given }
+tested claim if animation.acting is some(playback) { @journey.days.last() == playback.day }
 
 task resume {
   bookmark = copy saved.bookmark
@@ -96,7 +84,7 @@ pub fn start_trial(made: Made) {
   claim never uses Storage
 
   @trial = Play(made.tale(), @trials.winds_on(made.crossing))
-  fall_still()
+  cues.clear()
 }
 
 pub fn leave_trial() {
@@ -104,7 +92,7 @@ pub fn leave_trial() {
 
   if not @is_trial { return }
   @trial = none
-  fall_still()
+  cues.clear()
 }
 
 pub fn record_best_trial(made: Made) {
@@ -143,20 +131,13 @@ pub fn begin(chosen: Tale) {
 
 fn open(chosen: Tale, winds: [Wind]) {
   @opened = Play(chosen, winds)
-  if not @is_trial { fall_still() }
-}
-
-pub fn aim(wind: Wind?) {
-  claim never uses Storage
-
-  @aimed = wind
+  if not @is_trial { cues.clear() }
 }
 
 pub fn ask_hoopoe() {
   claim never uses Storage
 
-  @advice = hoopoe.advise(@journey)
-  if @advice is some(:blow(wind, _)) { aim(wind) }
+  cues.give_hint(@journey)
 }
 
 // A trial and the open crossing take the same moves.
@@ -168,34 +149,15 @@ pub fn release(wind: Wind) {
   claim never uses Storage except [save_move]
 
   // A wind that's refused stays aimed, so that the page can say why.
-  day = play(it => it.release(wind)) else return aim(wind)
+  day = play(it => it.release(wind)) else return cues.aim(wind)
   settle()
-  sound.play_day(@journey.crossing, day)
-  if not prefers_stillness() { act_out(day) }
-}
-
-pub fn prefers_stillness() -> Bool { Window.matches_media("(prefers-reduced-motion: reduce)") }
-
-// A player who's in a hurry needn't wait, since the next wind cuts this short.
-action act_out(day: Day) {
-  restart if running
-
-  var playback = Playback { day }
-  @acting = playback
-  start = await Window.next_frame()
-  while not playback.is_over() {
-    @acting = playback
-    now = await Window.next_frame()
-    playback.seconds = (now - start) / 1000.0
-  }
-
-  @acting = none
+  animation.start(@journey.crossing, day)
 }
 
 // Follows each change that the player makes to the journey.
 fn settle() {
   if @trial is some(tried) { @trials.note(tried.journey) } else { save_move() }
-  fall_still()
+  cues.clear()
 }
 
 // A move reaches storage by this alone, so a trial's moves save nothing.
@@ -210,14 +172,6 @@ fn save() {
 
   // A tab that hasn't heard of a removal mustn't bring back the journey or the record.
   if not shelf.has_lost(@open_tale.id) { saved.keep(@open_tale.id, @opened.journey) }
-}
-
-fn fall_still() {
-  @aimed = none
-  @advice = none
-  sound.hush()
-  act_out.stop()
-  @acting = none
 }
 
 pub fn take_back() {

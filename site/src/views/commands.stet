@@ -1,6 +1,7 @@
 // The keyboard.
 import widgets/shortcuts { Command, Keys }
 import ../rules/grid { Wind }
+import ../state/cues
 import ../state/game
 import ./desert
 import ./winds
@@ -34,7 +35,7 @@ pub fn hear(event: KeyEvent) {
   if event.repeat { return }
   match order {
     :blow(wind) => game.release(wind)
-    :aim(wind) => game.aim(wind)
+    :aim(wind) => cues.aim(wind)
     :stop_aiming => desert.cancel_aim()
     :undo => game.take_back()
     :start_over => game.start_over()

@@ -1,6 +1,7 @@
 // Everything that stands beside the picture, or under it on a phone.
 import icons { Icon }
 import ../rules/words
+import ../state/cues
 import ../state/game
 import ./legend { Legend }
 import ./supplies { Supplies }
@@ -32,7 +33,7 @@ view Narrator() {
   live crossing = game.journey.crossing
 
   <p id="narrator" role="status">
-    if game.advice is some(advice) {
+    if cues.advice is some(advice) {
       <em>{advice.spoken()}</em>
     } else if game.journey.days.last() is some(day) {
       <b>"Day {game.journey.days.size}. "</b>

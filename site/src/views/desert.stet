@@ -5,6 +5,8 @@ import ../picture/layout
 import ../picture/picture
 import ../rules/grid { Wind }
 import ../rules/words
+import ../state/animation
+import ../state/cues
 import ../state/game
 import ./caption { Caption }
 
@@ -24,12 +26,12 @@ pub fn keep_painted(canvas: HTMLCanvasElement, paint: fn(Pen, F64)) {
     fit(canvas)
     paint(pen, seconds)
     now = await Window.next_frame()
-    if not game.prefers_stillness() { seconds = now / 1000.0 }
+    if not animation.prefers_stillness() { seconds = now / 1000.0 }
   }
 }
 
 fn paint_game(pen: Pen, seconds: F64) {
-  picture.paint(pen, game.journey, game.acting, game.foreseen, seconds)
+  picture.paint(pen, game.journey, animation.acting, game.foreseen, seconds)
 }
 
 // Where a pointer went down, in the screen's pixels.
@@ -56,17 +58,17 @@ fn grip_of(event: PointerEvent) -> Grip? {
 fn take_hold(event: PointerEvent) {
   if event.button != 0 { return }
   @grip = Grip { pointer: event.id, x: event.x, y: event.y }
-  game.aim(none)
+  cues.aim(none)
 }
 
 fn drag(event: PointerEvent) {
-  if grip_of(event) is some(held) { game.aim(held.wind_toward(event.x, event.y)) }
+  if grip_of(event) is some(held) { cues.aim(held.wind_toward(event.x, event.y)) }
 }
 
 // A key may have changed the aim since the pointer last moved, and then nothing is released.
 fn let_go(event: PointerEvent) {
   held = grip_of(event) else return
-  aimed = copy game.aimed
+  aimed = copy cues.aimed
   cancel_aim()
   if held.wind_toward(event.x, event.y) is some(wind) and wind == aimed { game.release(wind) }
 }
@@ -81,7 +83,7 @@ task drop_grip {
 
 pub fn cancel_aim() {
   @grip = none
-  game.aim(none)
+  cues.aim(none)
 }
 
 pub view Desert() {
@@ -99,7 +101,7 @@ pub view Desert() {
   <Caption aria-live="polite" is_sky_taken={game.journey.fate() != :traveling}>
     if game.foreseen is some(day) {
       <p id="prediction">{words.prediction(game.journey.crossing, day)}</p>
-    } else if game.aimed is some(wind) and not game.journey.now.bag.has(wind) {
+    } else if cues.aimed is some(wind) and not game.journey.now.bag.has(wind) {
       <p id="prediction">"The bag has no wind that blows {wind.name}."</p>
     }
   </Caption>

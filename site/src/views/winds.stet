@@ -2,6 +2,8 @@
 import browser
 import icons { Icon }
 import ../rules/grid { Wind }
+import ../state/animation
+import ../state/cues
 import ../state/game
 
 // The wind whose button lost the focus to nothing on the page, as it does when the tab is left. If
@@ -23,7 +25,7 @@ view WindButton(wind: Wind) {
   var is_pointed_at = false
 
   fn stop_aiming() {
-    if game.aimed == wind { game.aim(none) }
+    if cues.aimed == wind { cues.aim(none) }
   }
 
   fn lose_focus(next: EventTarget?) {
@@ -36,18 +38,18 @@ view WindButton(wind: Wind) {
     aria-label="Blow {wind.name}"
     aria-describedby="left-{wind.name}"
     disabled={not game.journey.allows(wind)}
-    class.aimed={game.aimed == wind}
+    class.aimed={cues.aimed == wind}
     on.click={game.release(wind)}
     on.pointerenter={
       @is_pointed_at = true
-      game.aim(wind)
+      cues.aim(wind)
     }
-    on.pointermove={if game.acting is none { game.aim(wind) }}
+    on.pointermove={if animation.acting is none { cues.aim(wind) }}
     on.pointerleave={
       @is_pointed_at = false
       stop_aiming()
     }
-    on.focus={if @left_focused != wind or @is_pointed_at { game.aim(wind) }}
+    on.focus={if @left_focused != wind or @is_pointed_at { cues.aim(wind) }}
     on.blur={lose_focus(browser.event_of(event.handle)?.as<FocusEvent>()?.related_target)}
   >
     <span class="arrow"><Icon name={icons.arrow_big_up_dash}/></span>
