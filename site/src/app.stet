@@ -6,9 +6,12 @@ import ./rules/chapters { chapters }
 import ./state/animation
 import ./state/copying { BrowserCopier, Copier }
 import ./state/game
+import ./state/open_crossing
+import ./state/removal
 import ./state/saved
 import ./state/shelf
 import ./state/sound
+import ./state/trial
 import ./state/workshop
 import ./views/bench { Bench }
 import ./views/board { Board }
@@ -42,11 +45,18 @@ claim never uses Storage.set except [
   workshop.take_back,
 ]
 
-claim never uses saved.forget except [game.ask_to_remove]
-claim never uses shelf.remove except [game.ask_to_remove]
+claim never uses saved.forget except [removal.ask_to_remove]
+claim never uses shelf.remove except [removal.ask_to_remove]
+
+// Only a choice or a move makes a crossing the one that a reload opens.
+claim never uses saved.keep except [
+  open_crossing.choose,
+  open_crossing.add_and_choose,
+  open_crossing.make_move,
+]
 
 // A trial's arrival waits until its draft is kept.
-claim never uses game.record_best_trial except [workshop.keep]
+claim never uses trial.record_best except [workshop.keep]
 
 var shows_contents = false
 var shows_help = false
@@ -95,9 +105,9 @@ view Workshop() {
 }
 
 view Header() {
-  <header class.trial={game.is_trial}>
+  <header class.trial={trial.is_running}>
     <h1>"Wells Under Walking Dunes"</h1>
-    if game.is_trial {
+    if trial.is_running {
       <button id="back" on.click={bench.come_back()}>
         <Icon name={icons.arrow_left}/>"Back to the workshop"
       </button>
@@ -119,12 +129,12 @@ view Header() {
 }
 
 view Heading() {
-  <hgroup class.trial={game.is_trial}>
-    <p class="which" class.own={game.tale.id is :made(_) and not game.is_trial}>
+  <hgroup class.trial={trial.is_running}>
+    <p class="which" class.own={game.tale.id is :made(_) and not trial.is_running}>
       match game.tale.id {
         :chapter(number) => "Crossing {number} of {chapters.size}"
         :mirage(date) => "{locale.date(date, style: :long)}"
-        :made(_) => if game.is_trial { "Trial" } else { "Your crossing" }
+        :made(_) => if trial.is_running { "Trial" } else { "Your crossing" }
       }
     </p>
     <h2>{game.tale.title}</h2>

@@ -8,7 +8,9 @@ import ../rules/edits { Edits }
 import ../rules/grid { Square, Wind }
 import ../rules/tale { Tale, TaleId }
 import ../rules/verdict as verdicts { Finding }
-import ./game
+import ./open_crossing
+import ./tales
+import ./trial
 
 // `source` is the crossing that the draft was copied from, or last kept as.
 data Bench { draft: Draft = Draft {}, source: TaleId? = none }
@@ -26,7 +28,7 @@ pub live is_unsaved = @bench.has_failed
 live door = storage.slot("workshop", false, area: :session, shows_notice: false)
 
 // The door stays open during a trial, so that a reload comes back here.
-pub live is_open = @door.value and not game.is_trial
+pub live is_open = @door.value and not trial.is_running
 
 // What the latest edit did to its square, or why it was refused.
 pub var report = ""
@@ -47,13 +49,13 @@ task judge {
 }
 
 pub fn enter() {
-  game.leave_trial()
+  trial.leave()
   @report = ""
   @door.set(true)
 }
 
 pub fn leave() {
-  game.leave_trial()
+  trial.leave()
   if @is_open { @door.set(false) }
 }
 
@@ -64,7 +66,7 @@ fn catch_up() {
 
 fn has_work() -> Bool {
   if @draft == Draft {} { return false }
-  source = game.find(@bench.value.source else return true) else return true
+  source = tales.find(@bench.value.source else return true) else return true
   not @draft.is_copy_of(source.title, source.crossing)
 }
 
@@ -117,14 +119,14 @@ pub fn set_winds(wind: Wind, count: Size) { revise(it => it.bag = it.bag.with_co
 pub fn set_skins(skins: Size) { revise(it => it.skins = skins) }
 
 pub fn try_out() {
-  if @draft.finished() is some(made) { game.start_trial(made) }
+  if @draft.finished() is some(made) { trial.start(made) }
 }
 
 // The draft stays, so that the player can come back and change it some more.
 pub fn keep() {
   made = @draft.finished() else return
-  game.adopt(made)
-  game.record_best_trial(made)
+  open_crossing.add_and_choose(made)
+  trial.record_best(made)
   id = made.id()
   @bench.change(it => it.source = id)
   leave()

@@ -4,7 +4,7 @@ import ../rules/draft { Tool }
 import ../rules/grid { Wind }
 import ../rules/limits { max_dune_size, max_of_each_wind, max_skins }
 import ../rules/sand { DuneSize }
-import ../state/game
+import ../state/trial
 import ../state/workshop
 import ./board
 
@@ -20,7 +20,7 @@ fn try_out() {
 }
 
 pub fn come_back() {
-  game.leave_trial()
+  trial.leave()
   Window.scroll("html", 0, 0)
   Window.focus("try")
 }

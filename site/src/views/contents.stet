@@ -11,9 +11,11 @@ import ../rules/made { Made }
 import ../rules/mirage
 import ../rules/tale { Tale, TaleId, stars_for }
 import ../state/copying { Copier }
-import ../state/game
+import ../state/open_crossing
+import ../state/removal
 import ../state/saved
 import ../state/shelf
+import ../state/tales
 import ../state/workshop
 import ./overlay { Overlay }
 import ./stars { Stars }
@@ -27,7 +29,7 @@ pub view Contents(on.close) {
   var used = saved.unfinished()
   live other_tabs =
     storage.watch(saved.journey_prefix, on.outside_change: @used = saved.unfinished())
-  live other_dates = book.other_mirages(@today, game.open_tale.id, @used.keys())
+  live other_dates = book.other_mirages(@today, open_crossing.tale.id, @used.keys())
 
   <Overlay title="The crossings" on.close={on.close()}>
     <p id="total">
@@ -77,7 +79,7 @@ view Yours(used: Map<TaleId, Int>, on.choose) {
   action remove(made: Made) {
     skip if running
 
-    await game.ask_to_remove(made)
+    await removal.ask_to_remove(made)
     @crossings = shelf.newest_first()
   }
 
@@ -120,7 +122,7 @@ view Drafting(on.choose) {
       </button>
     }
     <button on.click={start(none)}>"Start a blank draft"</button>
-    <button on.click={start(game.open_tale)}>"Copy the open crossing"</button>
+    <button on.click={start(open_crossing.tale)}>"Copy the open crossing"</button>
   </div>
 }
 
@@ -179,11 +181,11 @@ view Mirage(date: Date, is_today: Bool = false, used: Int?, on.choose) {
 }
 
 view Choice(id: TaleId, title: Str, caption: Str, stars: Int?, used: Int?, on.choose) {
-  live is_open = id == game.open_tale.id
+  live is_open = id == open_crossing.tale.id
 
   // Another tab may just have removed it.
   fn choose() {
-    if game.find(id) is some(chosen) { game.begin(chosen) }
+    if tales.find(id) is some(chosen) { open_crossing.choose(chosen) }
     workshop.leave()
     on.choose()
   }

@@ -2,6 +2,8 @@
 import ../rules/book
 import ../rules/tale { stars_for }
 import ../state/game
+import ../state/open_crossing
+import ../state/trial
 import ./bench
 import ./stars { Stars }
 
@@ -30,12 +32,14 @@ view Arrival(on.browse) {
     </p>
     <div class="row">
       <button on.click={game.start_over()}>"Cross again"</button>
-      if game.is_trial {
+      if trial.is_running {
         <button class="primary" autofocus on.click={bench.come_back()}>
           "Back to the workshop"
         </button>
       } else if book.after(game.tale.id) is some(next) {
-        <button class="primary" autofocus on.click={game.begin(next)}>"Next crossing"</button>
+        <button class="primary" autofocus on.click={open_crossing.choose(next)}>
+          "Next crossing"
+        </button>
       } else {
         <button class="primary" autofocus on.click={on.browse()}>"All crossings"</button>
       }

@@ -1,7 +1,7 @@
 // Opens the crossing that's in the page's address, or says why not.
 import router
 import ../rules/link { Refusal }
-import ../state/game
+import ../state/open_crossing
 import ../state/shelf
 import ./overlay { Overlay }
 
@@ -22,7 +22,7 @@ pub view Invitation(on.open) {
     }
 
     @refusal = none
-    game.adopt(shelf.find(sent.id()) else sent)
+    open_crossing.add_and_choose(shelf.find(sent.id()) else sent)
     on.open()
   }
 
