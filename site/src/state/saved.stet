@@ -5,6 +5,7 @@ import ../rules/grid { Wind }
 import ../rules/journey { Journey }
 import ../rules/records { Records }
 import ../rules/tale { TaleId, keys_differ }
+import ./keyed_store { KeyedStore }
 
 // A journey is kept as its winds, and played again on the next visit. So no saved text, whoever
 // wrote it, can lead to a position that the rules don't.
@@ -19,8 +20,6 @@ pub live bookmark = @bookmark_slot.value
 
 pub fn fewest_winds(tale: TaleId) -> Size? { @records.value.best(tale) }
 
-// Each unfinished journey is saved apart from the others, so that neither another tab's save nor
-// damage to one of them can reach the rest.
 pub const journey_prefix = "journey "
 
 fn journey_key(tale: TaleId) -> Text { journey_prefix + tale.key() }
@@ -32,29 +31,23 @@ pub proof fn journey_keys_differ(a: TaleId, b: TaleId) {
   keys_differ(a, b)
 }
 
-// What the browser wouldn't save still lasts until the page is closed.
-var unsaved = Map<TaleId, List<Wind>>()
-pub live has_unsaved = @unsaved.any((_, winds) => not winds.is_empty())
+var journeys = KeyedStore<Bookmark>.new(journey_prefix)
+pub live has_unsaved = @journeys.unsaved.any((_, journey) => journey is not none)
 
 fn read_journey(key: Str) -> Bookmark? {
   claim if result is some(found) { journey_key(found.tale) == key }
 
-  found = try json.try_decode<Bookmark>(try Storage.get(:local, key))
+  found = try @journeys.get(key)
   if journey_key(found.tale) == key { found } else { none }
 }
 
 // The winds of a crossing's unfinished journey, whichever tab played them.
-pub fn winds_on(tale: TaleId) -> List<Wind> {
-  @unsaved.get(tale) else read_journey(journey_key(tale))?.winds else []
-}
+pub fn winds_on(tale: TaleId) -> List<Wind> { read_journey(journey_key(tale))?.winds else [] }
 
 // The winds used on each unfinished journey of a day or more.
 pub fn unfinished() -> Map<TaleId, Int> {
-  keys = Storage.keys(:local).filter(key => key.starts_with(journey_prefix))
-  var used = Map.of(keys.filter_map(key => read_journey(key)), it => (it.tale, it.winds.size))
-  for tale, winds in @unsaved { used[tale] = winds.size }
-  used.retain((_, winds) => winds > 0)
-  used
+  found = @journeys.keys().filter_map(key => read_journey(key))
+  Map.of(found.filter(it => not it.winds.is_empty()), it => (it.tale, it.winds.size))
 }
 
 pub fn shelve(tale: TaleId, journey: Journey) {
@@ -65,12 +58,7 @@ pub fn shelve(tale: TaleId, journey: Journey) {
 }
 
 fn save_winds(tale: TaleId, winds: [Wind]) {
-  text = if winds.is_empty() { none } else { json.encode(Bookmark { tale, winds }) }
-  if Storage.set(:local, journey_key(tale), text) {
-    _ = @unsaved.swap_remove(tale)
-  } else {
-    @unsaved[tale] = winds
-  }
+  @journeys.set(journey_key(tale), if winds.is_empty() { none } else { Bookmark { tale, winds } })
 }
 
 pub fn note_arrival(tale: TaleId, journey: Journey) {
