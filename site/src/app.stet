@@ -30,8 +30,8 @@ with Copier = BrowserCopier {}
 
 // No handler can go round these, and write over a journey or a record in some other way.
 claim never uses Storage.set except [
-  saved.shelve,
-  saved.keep,
+  saved.store_journey,
+  saved.store_and_bookmark,
   saved.forget,
   shelf.put,
   shelf.save_again,
@@ -49,7 +49,7 @@ claim never uses saved.forget except [removal.ask_to_remove]
 claim never uses shelf.remove except [removal.ask_to_remove]
 
 // Only a choice or a move makes a crossing the one that a reload opens.
-claim never uses saved.keep except [
+claim never uses saved.store_and_bookmark except [
   open_crossing.choose,
   open_crossing.add_and_choose,
   open_crossing.make_move,

@@ -46,7 +46,7 @@ fn save_and_bookmark() {
   shelf.save_again(@tale.id)
 
   // A tab that hasn't heard of a removal mustn't bring back the journey or the record.
-  if not shelf.has_lost(@tale.id) { saved.keep(@tale.id, @play.journey) }
+  if not shelf.has_lost(@tale.id) { saved.store_and_bookmark(@tale.id, @play.journey) }
 }
 
 // The rest open a crossing that the player hasn't just chosen, and leave the bookmark alone.
@@ -58,7 +58,7 @@ task load_bookmarked {
     load(marked, bookmark.winds)
 
     // An earlier version of the page kept a journey in the bookmark alone.
-    saved.shelve(@tale.id, @play.journey)
+    saved.store_journey(@tale.id, @play.journey)
   } else {
     first = found else chapters[0]
     load(first, saved.winds_on(first.id))

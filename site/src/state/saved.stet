@@ -1,4 +1,4 @@
-// What the browser keeps between visits.
+// The records, the unfinished journeys and the bookmark, which the browser keeps between visits.
 import json { Json }
 import storage
 import ../rules/grid { Wind }
@@ -9,11 +9,11 @@ import ./keyed_store { KeyedStore }
 
 // A journey is kept as its winds, and played again on the next visit. So no saved text, whoever
 // wrote it, can lead to a position that the rules don't.
-pub data Bookmark { tale: TaleId = :chapter(1), winds: List<Wind> = [] }
-pub Bookmark is Json
+pub data SavedJourney { tale: TaleId = :chapter(1), winds: List<Wind> = [] }
+pub SavedJourney is Json
 
 // The journey that was last played or chosen, in any tab, even if it has arrived.
-live bookmark_slot = storage.slot("bookmark", Bookmark {})
+live bookmark_slot = storage.slot("bookmark", SavedJourney {})
 live records = storage.slot("records", Records {}, from_text: Records.read)
 
 pub live bookmark = @bookmark_slot.value
@@ -31,10 +31,10 @@ pub proof fn journey_keys_differ(a: TaleId, b: TaleId) {
   keys_differ(a, b)
 }
 
-var journeys = KeyedStore<Bookmark>.new(journey_prefix)
+var journeys = KeyedStore<SavedJourney>.new(journey_prefix)
 pub live has_unsaved = @journeys.unsaved.any((_, journey) => journey is not none)
 
-fn read_journey(key: Str) -> Bookmark? {
+fn read_journey(key: Str) -> SavedJourney? {
   claim if result is some(found) { journey_key(found.tale) == key }
 
   found = try @journeys.get(key)
@@ -50,30 +50,33 @@ pub fn unfinished() -> Map<TaleId, Int> {
   Map.of(found.filter(it => not it.winds.is_empty()), it => (it.tale, it.winds.size))
 }
 
-pub fn shelve(tale: TaleId, journey: Journey) {
+pub fn store_journey(tale: TaleId, journey: Journey) {
   // No other crossing's journey is written, and no record.
   claim before Storage.set(_, key, _) { key == journey_key(tale) }
 
-  save_winds(tale, journey.winds_to_resume())
+  store_winds(tale, journey.winds_to_resume())
 }
 
-fn save_winds(tale: TaleId, winds: [Wind]) {
-  @journeys.set(journey_key(tale), if winds.is_empty() { none } else { Bookmark { tale, winds } })
+fn store_winds(tale: TaleId, winds: [Wind]) {
+  @journeys.set(
+    journey_key(tale),
+    if winds.is_empty() { none } else { SavedJourney { tale, winds } },
+  )
 }
 
 pub fn note_arrival(tale: TaleId, journey: Journey) {
   if journey.fate() == :arrived { @records.change(it => it.note(tale, journey)) }
 }
 
-pub fn keep(tale: TaleId, journey: Journey) {
+pub fn store_and_bookmark(tale: TaleId, journey: Journey) {
   note_arrival(tale, journey)
-  shelve(tale, journey)
-  @bookmark_slot.set(Bookmark { tale, winds: journey.winds() })
+  store_journey(tale, journey)
+  @bookmark_slot.set(SavedJourney { tale, winds: journey.winds() })
 }
 
 // Nothing is left from which its journey or its record could come back.
 pub fn forget(tale: TaleId) {
   @records.change(it => it.forget(tale))
-  save_winds(tale, [])
-  if @bookmark.tale == tale { @bookmark_slot.set(Bookmark {}) }
+  store_winds(tale, [])
+  if @bookmark.tale == tale { @bookmark_slot.set(SavedJourney {}) }
 }

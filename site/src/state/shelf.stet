@@ -22,13 +22,13 @@ fn entries() -> List<(Text, Entry)> {
 }
 
 // Working out a par takes a moment, so it's done once a visit for each saved link.
-var opened = Map<Text, Made>()
+var checked_links = Map<Text, Made>()
 
 fn read(key: Str, entry: Entry) -> Made? {
   claim if result is some(found) { key_for(found.id()) == key }
 
-  found = copy @opened.get(entry.link) else (link.read(entry.link) catch _ { return none })
-  @opened[entry.link] = found
+  found = copy @checked_links.get(entry.link) else (link.read(entry.link) catch _ { return none })
+  @checked_links[entry.link] = found
   if key_for(found.id()) == key { found } else { none }
 }
 

@@ -13,16 +13,16 @@ import ./tales
 import ./trial
 
 // `source` is the crossing that the draft was copied from, or last kept as.
-data Bench { draft: Draft = Draft {}, source: TaleId? = none }
-Bench is Json
+data SavedDraft { draft: Draft = Draft {}, source: TaleId? = none }
+SavedDraft is Json
 
 var history = Edits(Draft {})
 pub live can_undo = @history.can_undo()
 
-live bench = storage.slot("draft", Bench {}, shows_notice: false, on.outside_change: catch_up())
-pub live draft = @bench.value.draft
-pub live has_draft = @bench.found is not none
-pub live is_unsaved = @bench.has_failed
+live slot = storage.slot("draft", SavedDraft {}, shows_notice: false, on.outside_change: catch_up())
+pub live draft = @slot.value.draft
+pub live has_draft = @slot.found is not none
+pub live is_unsaved = @slot.has_failed
 
 // This is the tab's own, so a reload stays in the workshop, but a new tab doesn't open there.
 live door = storage.slot("workshop", false, area: :session, shows_notice: false)
@@ -66,7 +66,7 @@ fn catch_up() {
 
 fn has_work() -> Bool {
   if @draft == Draft {} { return false }
-  source = tales.find(@bench.value.source else return true) else return true
+  source = tales.find(@slot.value.source else return true) else return true
   not @draft.is_copy_of(source.title, source.crossing)
 }
 
@@ -85,7 +85,7 @@ pub fn start(original: Tale?) -> Bool {
   }
 
   fresh = original.map(tale => Draft.of(tale.title, tale.crossing)) else Draft {}
-  @bench.set(Bench { draft: fresh, source: original?.id })
+  @slot.set(SavedDraft { draft: fresh, source: original?.id })
   @history = Edits(fresh)
   enter()
   true
@@ -93,7 +93,7 @@ pub fn start(original: Tale?) -> Bool {
 
 // The edit is made to the newest draft that any tab has saved.
 fn revise<E>(make_edit: pure fn(edit Draft) fails E, is_title: Bool = false) fails E {
-  before = @bench.change(it => {
+  before = @slot.change(it => {
     was = copy it.draft
     make_edit(edit it.draft)
     was
@@ -128,13 +128,13 @@ pub fn keep() {
   open_crossing.add_and_choose(made)
   trial.record_best(made)
   id = made.id()
-  @bench.change(it => it.source = id)
+  @slot.change(it => it.source = id)
   leave()
 }
 
 pub fn take_back() {
-  @bench.read_again()
+  @slot.read_again()
   earlier = @history.take_back() else return
-  @bench.change(it => it.draft = earlier)
+  @slot.change(it => it.draft = earlier)
   @report = "That's undone."
 }

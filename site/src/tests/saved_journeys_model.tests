@@ -11,7 +11,7 @@ import ../rules/mirage
 import ../rules/solver
 import ../rules/survey
 import ../rules/tale { Tale }
-import ../state/saved { Bookmark }
+import ../state/saved { SavedJourney }
 
 with test_tabs
 
@@ -120,8 +120,8 @@ fn expect_shown(tab: BrowserTab, seat: Seat) {
 
 // What a reload would open. Few of the steps are followed by one.
 fn expect_marked(tab: BrowserTab, latest: Trip) {
-  marked = json.decode<Bookmark>(tab.stored(:local, "bookmark") else "\{}")
-  expect marked == Bookmark { tale: tales[latest.tale].id, winds: latest.winds }
+  marked = json.decode<SavedJourney>(tab.stored(:local, "bookmark") else "\{}")
+  expect marked == SavedJourney { tale: tales[latest.tale].id, winds: latest.winds }
 }
 
 test "whatever two tabs do, each crossing resumes where its own last move left it" {
