@@ -3,8 +3,7 @@ import widgets/shortcuts { Command, Keys }
 import ../rules/grid { Wind }
 import ../state/cues
 import ../state/game
-import ./desert
-import ./winds
+import ./aiming
 
 pub type Order = blow(Wind) | aim(Wind) | stop_aiming | undo | start_over | hint
 
@@ -28,7 +27,8 @@ fn command(id: Order, label: Text, keys: Keys) -> Command<Order> { Command { id,
 var listener = shortcuts.Listener()
 
 pub fn hear(event: KeyEvent) {
-  winds.hear_key()
+  // After any key, such as Tab, a wind that gets the focus has been chosen by the player.
+  aiming.let_next_focus_aim()
   order = @listener.press(event, commands) else return
 
   // A key that's held down would empty the bag.
@@ -36,7 +36,7 @@ pub fn hear(event: KeyEvent) {
   match order {
     :blow(wind) => game.release(wind)
     :aim(wind) => cues.aim(wind)
-    :stop_aiming => desert.cancel_aim()
+    :stop_aiming => aiming.cancel()
     :undo => game.take_back()
     :start_over => game.start_over()
     :hint => game.ask_hoopoe()

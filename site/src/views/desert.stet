@@ -3,11 +3,11 @@ import browser
 import ../picture/brush { Pen }
 import ../picture/layout
 import ../picture/picture
-import ../rules/grid { Wind }
 import ../rules/words
 import ../state/animation
 import ../state/cues
 import ../state/game
+import ./aiming
 import ./caption { Caption }
 
 // Gives the canvas a pixel for each of the screen's, so that its lines are sharp.
@@ -34,67 +34,15 @@ fn paint_game(pen: Pen, seconds: F64) {
   picture.paint(pen, game.journey, animation.acting, game.foreseen, seconds)
 }
 
-// Where a pointer went down, in the screen's pixels.
-data Grip { pointer: Int, x: F64, y: F64 }
-
-const shortest_drag = 24.0
-
-fn Grip.wind_toward(self, x: F64, y: F64) -> Wind? {
-  (dx, dy) = (x - @x, y - @y)
-  if dx.hypot(dy) < shortest_drag { return none }
-  if dx.abs() > dy.abs() {
-    return if dx > 0.0 { :east } else { :west }
-  }
-
-  if dy > 0.0 { :south } else { :north }
-}
-
-var grip: Grip? = none
-
-fn grip_of(event: PointerEvent) -> Grip? {
-  if @grip?.pointer == event.id { @grip } else { none }
-}
-
-fn take_hold(event: PointerEvent) {
-  if event.button != 0 { return }
-  @grip = Grip { pointer: event.id, x: event.x, y: event.y }
-  cues.aim(none)
-}
-
-fn drag(event: PointerEvent) {
-  if grip_of(event) is some(held) { cues.aim(held.wind_toward(event.x, event.y)) }
-}
-
-// A key may have changed the aim since the pointer last moved, and then nothing is released.
-fn let_go(event: PointerEvent) {
-  held = grip_of(event) else return
-  aimed = copy cues.aimed
-  cancel_aim()
-  if held.wind_toward(event.x, event.y) is some(wind) and wind == aimed { game.release(wind) }
-}
-
-// A button that comes up in another tab or window is never reported.
-task drop_grip {
-  loop {
-    await Window.wait_for(["blur"])
-    if @grip is not none { cancel_aim() }
-  }
-}
-
-pub fn cancel_aim() {
-  @grip = none
-  cues.aim(none)
-}
-
 pub view Desert() {
   <canvas
     role="img"
     aria-label="The desert"
     on.mount={await keep_painted(element, paint_game)}
-    on.pointerdown={take_hold(event)}
-    on.pointermove={drag(event)}
-    on.pointerup={let_go(event)}
-    on.pointercancel={cancel_aim()}
+    on.pointerdown={aiming.take_hold(event)}
+    on.pointermove={aiming.drag(event)}
+    on.pointerup={aiming.let_go(event)}
+    on.pointercancel={aiming.cancel()}
   ></canvas>
 
   // An ending's card may stand in the sky.

@@ -2,16 +2,9 @@
 import browser
 import icons { Icon }
 import ../rules/grid { Wind }
-import ../state/animation
 import ../state/cues
 import ../state/game
-
-// The wind whose button lost the focus to nothing on the page, as it does when the tab is left. If
-// it gets the focus back before any key is pressed, that's the browser's doing and not the
-// player's.
-var left_focused: Wind? = none
-
-pub fn hear_key() { @left_focused = none }
+import ./aiming
 
 pub view Winds() {
   <div class="winds" role="group" aria-label="The bag of winds">
@@ -22,16 +15,7 @@ pub view Winds() {
 
 view WindButton(wind: Wind) {
   live left = game.journey.now.bag.count(wind)
-  var is_pointed_at = false
-
-  fn stop_aiming() {
-    if cues.aimed == wind { cues.aim(none) }
-  }
-
-  fn lose_focus(next: EventTarget?) {
-    @left_focused = if next is none { wind } else { none }
-    stop_aiming()
-  }
+  live aim = aiming.wind_button(wind)
 
   <button
     class="plain to-{wind.name}"
@@ -40,17 +24,11 @@ view WindButton(wind: Wind) {
     disabled={not game.journey.allows(wind)}
     class.aimed={cues.aimed == wind}
     on.click={game.release(wind)}
-    on.pointerenter={
-      @is_pointed_at = true
-      cues.aim(wind)
-    }
-    on.pointermove={if animation.acting is none { cues.aim(wind) }}
-    on.pointerleave={
-      @is_pointed_at = false
-      stop_aiming()
-    }
-    on.focus={if @left_focused != wind or @is_pointed_at { cues.aim(wind) }}
-    on.blur={lose_focus(browser.event_of(event.handle)?.as<FocusEvent>()?.related_target)}
+    on.pointerenter={@aim.pointer_enters()}
+    on.pointermove={@aim.pointer_moves()}
+    on.pointerleave={@aim.pointer_leaves()}
+    on.focus={@aim.gains_focus()}
+    on.blur={@aim.loses_focus(browser.event_of(event.handle)?.as<FocusEvent>()?.related_target)}
   >
     <span class="arrow"><Icon name={icons.arrow_big_up_dash}/></span>
     <strong>{wind.name}</strong>
