@@ -1,5 +1,4 @@
 .board { position: relative; }
-canvas { display: block; width: 100%; border-radius: 9px; aspect-ratio: 800 / 760; }
 
 /* The sky is 172 of the picture's 760 units. */
 .squares { position: absolute; inset: calc(100% * 172 / 760) 0 0; display: grid; grid-auto-rows: minmax(0, 1fr); }

@@ -1,14 +1,12 @@
 // The draft's picture, with a button over each square.
 import browser
 import widgets/shortcuts { Command }
-import ../picture/brush { Pen }
-import ../picture/picture
 import ../rules/draft { Tool }
 import ../rules/grid { Square, Wind, columns, rows }
 import ../rules/limits { max_dune_size }
 import ../state/workshop
+import ./canvas { Canvas }
 import ./caption { Caption }
-import ./desert
 
 // The square that the keys act on, and the only one that Tab stops at.
 var cursor = Square { column: 0, row: rows - 1 }
@@ -53,15 +51,13 @@ pub fn hear(event: KeyEvent) {
   Window.focus(id_of(@cursor))
 }
 
-fn id_of(square: Square) -> Text { "square-{square.column + 1}-{square.row + 1}" }
-
-fn paint(pen: Pen, seconds: F64) { picture.paint_draft(pen, workshop.draft, seconds) }
+fn id_of(square: Square) -> HtmlName { "square-{square.column + 1}-{square.row + 1}" }
 
 pub view Board() {
   live blamed = workshop.draft.faults().flat_map(fault => fault.squares)
 
   <div class="board">
-    <canvas aria-hidden="true" on.mount={await desert.keep_painted(element, paint)}></canvas>
+    <Canvas subject={:draft} aria-hidden="true"/>
     <div class="squares" role="grid" aria-label="The draft's desert">
       for row in 0..rows {
         <div role="row">
@@ -78,7 +74,7 @@ pub view Board() {
 
 view Spot(square: Square, is_blamed: Bool) {
   <button
-    id="square-{square.column + 1}-{square.row + 1}"
+    id={id_of(square)}
     class="plain"
     class.blamed={is_blamed}
     aria-label="{workshop.draft.describe(square)}{if is_blamed { ", at fault" } else { "" }}"

@@ -1,9 +1,1 @@
-canvas {
-  display: block;
-  width: 100%;
-  cursor: grab;
-  touch-action: pinch-zoom;
-  user-select: none;
-  border-radius: 9px;
-  aspect-ratio: 800 / 760;
-}
+.desert { cursor: grab; touch-action: pinch-zoom; user-select: none; }
