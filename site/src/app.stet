@@ -23,6 +23,7 @@ import ./views/ending { Ending }
 import ./views/help { Help }
 import ./views/invitation { Invitation }
 import ./views/survey { Survey }
+import ./views/switching
 
 const config = site.Config { wasm: ["site/src/rules/bits"] }
 
@@ -108,7 +109,7 @@ view Header() {
   <header class.trial={trial.is_running}>
     <h1>"Wells Under Walking Dunes"</h1>
     if trial.is_running {
-      <button id="back" on.click={bench.come_back()}>
+      <button id="back" on.click={switching.back_to_workshop()}>
         <Icon name={icons.arrow_left}/>"Back to the workshop"
       </button>
     }

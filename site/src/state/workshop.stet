@@ -30,6 +30,11 @@ live door = storage.slot("workshop", false, area: :session, shows_notice: false)
 // The door stays open during a trial, so that a reload comes back here.
 pub live is_open = @door.value and not trial.is_running
 
+// What a click or a tap on a square does.
+pub var tool = Tool.road
+
+pub fn pick_up(chosen: Tool) { @tool = chosen }
+
 // What the latest edit did to its square, or why it was refused.
 pub var report = ""
 
@@ -104,8 +109,8 @@ fn revise<E>(make_edit: pure fn(edit Draft) fails E, is_title: Bool = false) fai
   @report = ""
 }
 
-pub fn mark(tool: Tool, square: Square) {
-  revise(it => it.mark(tool, square)) catch refused {
+pub fn mark(chosen: Tool, square: Square) {
+  revise(it => it.mark(chosen, square)) catch refused {
     @report = refused.reason
     return
   }

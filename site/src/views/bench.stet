@@ -4,26 +4,8 @@ import ../rules/draft { Tool }
 import ../rules/grid { Wind }
 import ../rules/limits { max_dune_size, max_of_each_wind, max_skins }
 import ../rules/sand { DuneSize }
-import ../state/trial
 import ../state/workshop
-import ./board
-
-// On a phone the player may have scrolled down to the fields.
-fn keep() {
-  workshop.keep()
-  Window.scroll("html", 0, 0)
-}
-
-fn try_out() {
-  workshop.try_out()
-  Window.scroll("html", 0, 0)
-}
-
-pub fn come_back() {
-  trial.leave()
-  Window.scroll("html", 0, 0)
-  Window.focus("try")
-}
+import ./switching
 
 pub view Bench() {
   live is_crossable = workshop.verdict is :crossable(_, _)
@@ -34,10 +16,10 @@ pub view Bench() {
       <Icon name={icons.undo_2}/>"Undo"
     </button>
     <button on.click={workshop.leave()}><Icon name={icons.door_open}/>"Leave"</button>
-    <button id="try" disabled={not @is_crossable} on.click={try_out()}>
+    <button id="try" disabled={not @is_crossable} on.click={switching.try_draft()}>
       <Icon name={icons.play}/>"Try it"
     </button>
-    <button class="primary" disabled={not @is_crossable} on.click={keep()}>
+    <button class="primary" disabled={not @is_crossable} on.click={switching.keep_draft()}>
       <Icon name={icons.check}/>"Keep"
     </button>
   </div>
@@ -53,7 +35,7 @@ pub view Bench() {
     <p id="undrafted">"This browser wouldn't save the draft, so a reload will lose your edits."</p>
   }
   <Fields/>
-  <p class="tip">{tip_for(board.tool)}</p>
+  <p class="tip">{tip_for(workshop.tool)}</p>
   <p class="tip wide-only">
     "Or move with the arrow keys, and press R for road, C for a camp, W for a well, "
     "1 to 9 for a dune, and 0 to sweep one away."
@@ -69,7 +51,7 @@ table tip_for(tool: Tool) -> Str {
 }
 
 view Tools() {
-  var size: DuneSize = if board.tool is :dune(held) { held } else { 1 }
+  var size: DuneSize = if workshop.tool is :dune(held) { held } else { 1 }
 
   <div class="tools" role="group" aria-label="Tools">
     <ToolButton tool={:road} label="Road"/>
@@ -81,7 +63,7 @@ view Tools() {
       value={@size}
       on.change={
         @size = value
-        board.pick_up(:dune(value))
+        workshop.pick_up(:dune(value))
       }
     >
       for choice in 1..=max_dune_size { <option value={choice}>"{choice}"</option> }
@@ -91,7 +73,7 @@ view Tools() {
 }
 
 view ToolButton(tool: Tool, label: Str) {
-  <button aria-pressed={board.tool == tool} on.click={board.pick_up(tool)}>{label}</button>
+  <button aria-pressed={workshop.tool == tool} on.click={workshop.pick_up(tool)}>{label}</button>
 }
 
 view Fields() {

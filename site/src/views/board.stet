@@ -11,11 +11,6 @@ import ./caption { Caption }
 // The square that the keys act on, and the only one that Tab stops at.
 var cursor = Square { column: 0, row: rows - 1 }
 
-// What a click or a tap on a square does.
-pub var tool = Tool.road
-
-pub fn pick_up(chosen: Tool) { @tool = chosen }
-
 pub type Order = move(Wind) | mark(Tool) | undo
 
 pub const commands: List<Command<Order>> = [
@@ -82,7 +77,7 @@ view Spot(square: Square, is_blamed: Bool) {
     on.focus={@cursor = square}
     on.click={
       @cursor = square
-      workshop.mark(@tool, square)
+      workshop.mark(workshop.tool, square)
     }
   ></button>
 }

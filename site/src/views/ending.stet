@@ -4,8 +4,8 @@ import ../rules/tale { stars_for }
 import ../state/game
 import ../state/open_crossing
 import ../state/trial
-import ./bench
 import ./stars { Stars }
+import ./switching
 
 pub view Ending(on.browse) {
   match game.journey.fate() {
@@ -33,7 +33,7 @@ view Arrival(on.browse) {
     <div class="row">
       <button on.click={game.start_over()}>"Cross again"</button>
       if trial.is_running {
-        <button class="primary" autofocus on.click={bench.come_back()}>
+        <button class="primary" autofocus on.click={switching.back_to_workshop()}>
           "Back to the workshop"
         </button>
       } else if book.after(game.tale.id) is some(next) {
