@@ -35,6 +35,18 @@ body {
   min-height: 100dvh;
 }
 
+/* A list of crossings. */
+.tiles {
+  display: grid;
+  grid-template-columns: repeat(auto-fill, minmax(var(--tile-width, min(10rem, 45%)), 1fr));
+  gap: 0.5rem;
+  margin: 0;
+  padding: 0;
+  list-style: none;
+}
+
+.tiles > li { display: grid; margin: 0; }
+
 /* Stet's own notices, as of a failed save, keep to the one corner that the desert never reaches. */
 #notices { inset: auto 0.25rem 0.25rem auto; max-width: 17.5rem; padding: 0 0.6rem; font-size: 0.85rem; line-height: 1.15; }
 #notices > p { margin-block: 0.2rem; }

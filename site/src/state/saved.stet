@@ -4,7 +4,7 @@ import storage
 import ../rules/grid { Wind }
 import ../rules/journey { Journey }
 import ../rules/records { Records }
-import ../rules/tale { TaleId, keys_differ }
+import ../rules/tale { TaleId, keys_differ, stars_for }
 import ./keyed_store { KeyedStore }
 
 // A journey is kept as its winds, and played again on the next visit. So no saved text, whoever
@@ -18,7 +18,9 @@ live records = storage.slot("records", Records {}, from_text: Records.read)
 
 pub live bookmark = @bookmark_slot.value
 
-pub fn fewest_winds(tale: TaleId) -> Size? { @records.value.best(tale) }
+pub fn stars_earned(tale: TaleId, par: Size) -> Int {
+  @records.value.best(tale).map(winds => stars_for(winds, par)) else 0
+}
 
 pub const journey_prefix = "journey "
 

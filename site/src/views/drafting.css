@@ -1,0 +1,1 @@
+button { flex: 1 1 auto; }
