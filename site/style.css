@@ -13,6 +13,10 @@
   --parchment: #f8ecd2;
   --faded: #bdb5d6;
   --water: #5cc8e8;
+
+  /* The window's lower right corner, which the desert never reaches in any layout. */
+  --corner: auto 0.25rem 0.25rem auto;
+  --corner-width: 17.5rem;
 }
 
 /* It's always night here, so index.html gives the whole page this class. */
@@ -47,6 +51,6 @@ body {
 
 .tiles > li { display: grid; margin: 0; }
 
-/* Stet's own notices, as of a failed save, keep to the one corner that the desert never reaches. */
-#notices { inset: auto 0.25rem 0.25rem auto; max-width: 17.5rem; padding: 0 0.6rem; font-size: 0.85rem; line-height: 1.15; }
+/* Stet's own notices, as of a failed save, keep off the desert. */
+#notices { inset: var(--corner); max-width: var(--corner-width); padding: 0 0.6rem; font-size: 0.85rem; line-height: 1.15; }
 #notices > p { margin-block: 0.2rem; }

@@ -1,6 +1,13 @@
+/* The picture's measures come from picture/layout.stet. The last two are shares of its height. */
+.page {
+  --picture-ratio: var(--picture-width) / var(--picture-height);
+  --sky: calc(100% * var(--horizon) / var(--picture-height));
+  --ground: calc(100% * (var(--picture-height) - var(--horizon)) / var(--picture-height));
+}
+
 /* The picture is as large as the window's height allows, with the controls beside it. */
 .page {
-  --picture: calc((100dvh - 6.2rem) * 800 / 760);
+  --picture: calc((100dvh - 6.2rem) * var(--picture-ratio));
   max-width: calc(var(--picture) + 26rem);
   margin-inline: auto;
   padding: 0 1rem 1rem;
@@ -72,7 +79,7 @@ p { margin: 0; line-height: 1.3; }
  */
 @media (max-width: 52rem), (max-height: 34rem) {
   .page {
-    --picture: calc(max(100dvh - 16rem, min(100dvh - 8.5rem, 19rem)) * 800 / 760);
+    --picture: calc(max(100dvh - 16rem, min(100dvh - 8.5rem, 19rem)) * var(--picture-ratio));
     max-width: 38rem;
     padding-inline: 0.5rem;
     font-size: 0.95rem;
@@ -92,7 +99,7 @@ p { margin: 0; line-height: 1.3; }
 
   /* On a phone that's held sideways, they go beside it again. */
   @media (min-width: 35rem) and (orientation: landscape) {
-    .page { --picture: calc((100dvh - 3.3rem) * 800 / 760); max-width: calc(var(--picture) + 26rem); }
+    .page { --picture: calc((100dvh - 3.3rem) * var(--picture-ratio)); max-width: calc(var(--picture) + 26rem); }
     main { grid-template: "picture title" auto "picture controls" 1fr / minmax(0, var(--picture)) minmax(19rem, 1fr); }
   }
 }

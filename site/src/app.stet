@@ -2,6 +2,7 @@ import icons { Icon }
 import locale
 import site
 import widgets/dialog
+import ./picture/layout
 import ./rules/chapters { chapters }
 import ./state/animation
 import ./state/copying { BrowserCopier, Copier }
@@ -71,6 +72,9 @@ fn show_game() {
 view Page() {
   <div
     class="page"
+    style.--picture-width={layout.width}
+    style.--picture-height={layout.height}
+    style.--horizon={layout.horizon}
     on.keydown={if workshop.is_open { board.hear(event) } else { commands.hear(event) }}
   >
     <Header/>

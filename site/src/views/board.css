@@ -1,8 +1,7 @@
 .board { position: relative; }
 
-/* The sky is 172 of the picture's 760 units. */
-.squares { position: absolute; inset: calc(100% * 172 / 760) 0 0; display: grid; grid-auto-rows: minmax(0, 1fr); }
-[role="row"] { display: grid; grid-template-columns: repeat(8, minmax(0, 1fr)); }
+.squares { position: absolute; inset: var(--sky) 0 0; display: grid; grid-auto-rows: minmax(0, 1fr); }
+[role="row"] { display: grid; grid-auto-flow: column; grid-auto-columns: minmax(0, 1fr); }
 [role="gridcell"] { position: relative; }
 
 button {

@@ -1,1 +1,1 @@
-canvas { display: block; width: 100%; border-radius: 9px; aspect-ratio: 800 / 760; }
+canvas { display: block; width: 100%; border-radius: 9px; aspect-ratio: var(--picture-ratio); }

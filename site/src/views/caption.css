@@ -1,10 +1,10 @@
 /*
- * This ends at the horizon, above 588 of the picture's 760 units. Words that are too tall for the
- * sky grow upward, and they may be wider than a small picture.
+ * This ends at the horizon. Words that are too tall for the sky grow upward, and they may be wider
+ * than a small picture.
  */
 .caption {
   position: absolute;
-  inset: 0 min(0.4rem, 50% - 8.5rem) calc(100% * 588 / 760 + 1px);
+  inset: 0 min(0.4rem, 50% - 8.5rem) calc(var(--ground) + 1px);
   display: flex;
   flex-direction: column;
   justify-content: flex-end;
@@ -32,6 +32,5 @@
   .caption :global(p) { font-size: clamp(0.75rem, 5.3cqw, 1em); line-height: 1.15; }
 }
 
-/* No layout has the picture in this corner. */
-.aside { position: fixed; inset: auto 0.25rem 0.25rem auto; z-index: 1; max-width: 17.5rem; }
+.aside { position: fixed; inset: var(--corner); z-index: 1; max-width: var(--corner-width); }
 .aside :global(p) { background: var(--edge); }

@@ -29,7 +29,7 @@ p { margin: 0; line-height: 1.3; text-wrap: balance; }
 
 /* A loss stands on the horizon and grows upward, so that it hides no square at any size. */
 .lost {
-  inset: auto 0 calc(100% * 588 / 760) 0;
+  inset: auto 0 var(--ground) 0;
   gap: 0.4rem;
   width: fit-content;
   padding-block: 0.6rem;
