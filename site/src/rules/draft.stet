@@ -44,6 +44,20 @@ pub fn Draft.crossing(self) -> Crossing? {
     it.start == @road[0] and identical(it.sand, @sand) and it.bag == @bag and it.skins == @skins
   }
 
+  // So if all of the draft's wells are sound, so are the crossing's.
+  claim if result is some(it) {
+    every stage in it.stages {
+      (every square in stage.path { @road.has(square) })
+        and if stage.well is some(well) { @wells.has(well) and stage.ends_beside(well) }
+    }
+  }
+
+  claim if result is some(it) {
+    every well: Square {
+      it.stages.count(stage => stage.ends_beside(well)) == @camps_beside(well).size
+    }
+  }
+
   start = try @road.first()
   var stages = List<Stage>(), path = List<Square>()
   for square in @road[1..] {
@@ -61,34 +75,36 @@ pub fn Draft.faults(self) -> List<Fault> {
     @crossing() is some(crossing) and limits.are_kept(unicode.trim(@title), crossing)
   }
 
-  Limit.all.filter_map(limit => @well_fault(limit) else @other_fault(limit))
+  Limit.all.filter_map(limit => @fault(limit))
 }
 
-// These look at every well, and not only at those that the draft's crossing has.
-fn Draft.well_fault(self, limit: Limit) -> Fault? {
-  wherever(
-    limit,
-    square => @wells.has(square) and match limit {
-      :well_off_road => @road.has(square)
-      :well_by_camp => @camps_beside(square).size != 1
-      :one_well_each =>
-        @camps_beside(square).any(camp => @wells.count(it => it.is_beside(camp)) > 1)
-      else => false
-    },
-  )
-}
-
-fn Draft.other_fault(self, limit: Limit) -> Fault? {
-  title = unicode.trim(@title)
-  if @crossing() is some(crossing) { return limits.fault(limit, title, crossing) }
-
-  // With no road, it's enough to ask for its start.
-  roadless = Crossing { start: squares[0], stages: [], sand: @sand, bag: @bag, skins: @skins }
-  match limit {
-    :starts_south => Fault { limit }
-    :starts_clear | :ends_north | :stage_count => none
-    else => limits.fault(limit, title, roadless)
+fn Draft.fault(self, limit: Limit) -> Fault? {
+  claim if result is none and @crossing() is some(crossing) {
+    limits.is_kept(limit, unicode.trim(@title), crossing)
   }
+
+  title = unicode.trim(@title)
+  match limit {
+    // With no road, it's enough to ask for its start.
+    :starts_south if @road.is_empty() => Fault { limit }
+    :starts_south | :starts_clear | :ends_north | :unbroken | :never_crosses | :stage_count
+      | :stage_length => limits.fault(limit, title, try @crossing())
+
+    // These look at every well, and not only at those that the draft's crossing has.
+    :well_off_road => wherever(limit, it => @wells.has(it) and @road.has(it))
+    :well_by_camp => wherever(limit, it => @wells.has(it) and @camps_beside(it).size != 1)
+    :one_well_each => wherever(limit, it => @wells.has(it) and @shares_its_camp(it))
+
+    :dune_count => limits.dune_count_fault(@sand)
+    :dune_size => limits.dune_size_fault(@sand)
+    :wind_count => limits.wind_count_fault(@bag)
+    :skin_count => limits.skin_count_fault(@skins)
+    :title_length => limits.title_length_fault(title)
+  }
+}
+
+fn Draft.shares_its_camp(self, well: Square) -> Bool {
+  @camps_beside(well).any(camp => @wells.count(it => it.is_beside(camp)) > 1)
 }
 
 // The crossing that keeping this would give, if it can be kept.

@@ -42,6 +42,13 @@ test "each edit that breaks a limit is named, with its squares, and can't be kep
     == ["The road has to start in the bottom row.", "The title has to have 1 to 40 characters."]
 }
 
+test "a draft with no road is asked for its start, and still has its other faults named" {
+  bag = Bag { north: 4, east: 0, south: 0, west: 0 }
+  draft = marked(Draft { title: "", bag, skins: 7 }, [(:dune(10), 1, 1), (:well, 2, 2)])
+  expect draft.faults().map(fault => fault.limit)
+    == [:starts_south, :well_by_camp, :dune_size, :wind_count, :skin_count, :title_length]
+}
+
 test "a road that jumps, a camp off the road and a 25th dune are refused" {
   expect marked(Draft {}, [(:road, 4, 6)]) fails Refused {
     reason: "The road has to start in the bottom row.",

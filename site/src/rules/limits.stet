@@ -1,12 +1,17 @@
 // What a player's own crossing has to keep to.
+import ./bag { Bag }
 import ./crossing { Crossing, Stage }
 import ./grid { Square, Wind, rows, squares }
+import ./sand { Sand }
 import ./survey
 
+const max_stages = 12
+const max_stage_length = 3
 pub const max_dunes = 24
 pub const max_dune_size = 9
 pub const max_of_each_wind = 3
 pub const max_skins = 6
+const max_title_length = 40
 
 pub table Limit | rule: Str {
   starts_south  | "The road has to start in the bottom row"
@@ -86,21 +91,38 @@ pub fn fault(limit: Limit, title: Str, crossing: Crossing) -> Fault? {
     :ends_north => unless(end.row == 0, limit, [end])
     :unbroken => wherever(limit, square => jumps_to(road, square))
     :never_crosses => wherever(limit, square => road.count(it => it == square) > 1)
-    :stage_count => unless(1 <= stages.size <= 12, limit)
+    :stage_count => unless(1 <= stages.size <= max_stages, limit)
     :stage_length => {
-      misfits = stages.filter(stage => not (1 <= stage.path.size <= 3))
+      misfits = stages.filter(stage => not (1 <= stage.path.size <= max_stage_length))
       unless(misfits.is_empty(), limit, Set.of(misfits.flat_map(stage => stage.path)).keys())
     }
     :well_off_road =>
       wherever(limit, square => road.has(square) and stages.any(it => it.well == square))
     :well_by_camp => wherever(limit, square => has_stray_well(stages, square))
     :one_well_each => none
-    :dune_count => unless(sand.dunes.size <= max_dunes, limit)
-    :dune_size => wherever(limit, square => sand.size_at(square) > max_dune_size)
-    :wind_count => unless(Wind.all.all(wind => bag.count(wind) <= max_of_each_wind), limit)
-    :skin_count => unless(1 <= skins <= max_skins, limit)
-    :title_length => unless(1 <= title.char_count() <= 40, limit)
+    :dune_count => dune_count_fault(sand)
+    :dune_size => dune_size_fault(sand)
+    :wind_count => wind_count_fault(bag)
+    :skin_count => skin_count_fault(skins)
+    :title_length => title_length_fault(title)
   }
+}
+
+// These five need no road, so they can be asked of any draft.
+pub fn dune_count_fault(sand: Sand) -> Fault? { unless(sand.dunes.size <= max_dunes, :dune_count) }
+
+pub fn dune_size_fault(sand: Sand) -> Fault? {
+  wherever(:dune_size, square => sand.size_at(square) > max_dune_size)
+}
+
+pub fn wind_count_fault(bag: Bag) -> Fault? {
+  unless(Wind.all.all(wind => bag.count(wind) <= max_of_each_wind), :wind_count)
+}
+
+pub fn skin_count_fault(skins: Size) -> Fault? { unless(1 <= skins <= max_skins, :skin_count) }
+
+pub fn title_length_fault(title: Str) -> Fault? {
+  unless(1 <= title.char_count() <= max_title_length, :title_length)
 }
 
 fn unless(is_sound: Bool, limit: Limit, blamed: [Square] = []) -> Fault? {
