@@ -1,8 +1,9 @@
 // A journey from day to day, with its endings, Undo and hints.
-import test_tabs { css, wait }
+import test_tabs { BrowserTab, css, wait }
 import ../rules/examples { at }
+import ../rules/grid { squares }
 import ./helpers/pixels { is_caravan_in, painted_row }
-import ./helpers/player { blow, choose, narration, open_game, supplies }
+import ./helpers/player { blow, choose, in_words, narration, open_game, supplies }
 
 with test_tabs
 
@@ -154,4 +155,34 @@ test "a hint names the next wind or the days to undo, and goes when the journey 
   expect narration(tab) == "“No wind can save you now,” sighs the hoopoe. “Undo 2 days.”"
   tab.click("Undo")
   expect narration(tab).starts_with("Day 1.")
+}
+
+// Each dune's size, row by row from the north.
+fn dune_map(tab: BrowserTab) -> Text {
+  dunes = in_words(tab).filter_map(it => it.strip_prefix("A dune of size "))
+  marks = squares.map(square => {
+    dunes.filter_map(it => it.strip_suffix(" is at {square.name()}.")).first() else "."
+  })
+
+  marks.chunks(8).map(row => row.join("")).join(" ")
+}
+
+test "The Widow's Well plays as README.md shows it" {
+  set_time_limit(120s)
+  tab = open_game()
+  choose(tab, "The Widow's Well")
+  expect dune_map(tab) == "........ ......2. ....3... ...1.3.. 2.1.4... ........ ........"
+  for (wind, camp, water, dunes) in [
+    ("north", "(3, 5)", 2, "...1.... ..1.3... 2....3.. ....4... ........ ........ ......2."),
+    ("east", "(5, 4)", 3, "......1. .....4.. ..2...3. .....4.. ........ ........ 2......."),
+    ("north", "(7, 4)", 2, "..2..4.. ......3. .....4.. ........ 2.....1. ........ ........"),
+    ("west", "(7, 1)", 1, "2...4... .....3.. ....4... ........ ...1..2. ........ ........"),
+  ] {
+    blow(tab, wind)
+    expect in_words(tab)[0] == "The caravan is at {camp}." and supplies(tab)[0] == "{water} of 3"
+    expect dune_map(tab) == dunes
+  }
+
+  expect tab.is_visible("You crossed with 4 winds. No guide could use fewer.")
+  expect tab.count(css(".ending .earned")) == 3
 }
